@@ -1,0 +1,55 @@
+// The accounts, the communities that host them, and who endorses whom.
+
+// An account's position in the roster.
+pub type AccountId = Size
+
+pub data Member {
+  name: Text,
+  community: Text,
+  supply: Size = 0,                        // Only a founder supplies units.
+  endorses: Map<AccountId, Size> = Map(),  // The capacity of each endorsement that it has given.
+}
+
+pub fn Member.is_founder(self) -> Bool {
+  claim result == (@supply > 0)
+
+  @supply > 0
+}
+
+pub type Roster { pub readonly members: List<Member> = [] }
+
+pub fn Roster.new() -> Roster { Roster {} }
+
+// Adds an editor who endorses nobody.
+pub fn Roster.add(edit self, name: Str, community: Str) -> AccountId {
+  @members.push(Member { name, community })
+  @members.size - 1
+}
+
+pub fn Roster.make_founder(edit self, account: AccountId, supply: Size) {
+  require account < @members.size, supply > 0
+
+  @members[account].supply = supply
+}
+
+pub fn Roster.endorse(edit self, from: AccountId, to: AccountId, capacity: Size) {
+  require from < @members.size, to < @members.size, from != to, capacity > 0
+
+  @members[from].endorses[to] = capacity
+}
+
+// Returns 0 if there's no such endorsement.
+pub fn Roster.capacity(self, from: AccountId, to: AccountId) -> Size {
+  require from < @members.size
+
+  @members[from].endorses.get(to) else 0
+}
+
+pub fn Roster.total_supply(self) -> Int { @members.sum(member => member.supply) }
+
+pub fn Roster.founder_count(self) -> Size { @members.count(member => member.is_founder()) }
+
+// The account's full name, such as ada@en.
+pub fn Roster.address(self, account: AccountId) -> Text {
+  "{@members[account].name}@{@members[account].community}"
+}

@@ -1,0 +1,78 @@
+// The text form of a roster, which README.md describes.
+import ./roster { AccountId, Roster }
+
+pub table Problem      | message: Str {
+  unknown_line         | "expected `founder ACCOUNT UNITS`, `editor ACCOUNT` or `endorse FROM TO UNITS`"
+  bad_account          | "an account is written NAME@COMMUNITY, in printable characters"
+  bad_units            | "units must be a whole number from 1 to 2^56"
+  too_much_supply      | "the founders supply more than 2^56 units in all"
+  repeated_founder     | "this account is already a founder"
+  repeated_endorsement | "this endorsement was already given"
+  self_endorsement     | "an account can't endorse itself"
+}
+
+pub data BadLine { number: Int, problem: Problem }
+
+type Reader {
+  roster: Roster = Roster.new(),
+  ids: Map<Text, AccountId> = Map(),
+  total_supply: Size = 0,
+}
+
+pub fn parse(text: Str) -> Roster {
+  var reader = Reader {}
+  for index, line in text.trim_prefix("\u{feff}").lines() {
+    (content, _) = line.cut('#')
+    reader.read_line(content.words().list()) catch problem {
+      fail BadLine { number: index + 1, problem }
+    }
+  }
+
+  reader.roster
+}
+
+fn Reader.read_line(edit self, words: [Str]) {
+  match words {
+    [] => {}
+    ["editor", address] => _ = @account(address)
+    ["founder", address, units] => @read_founder(address, parse_units(units))
+    ["endorse", from, to, units] => @read_endorsement(from, to, parse_units(units))
+    else => fail Problem.unknown_line
+  }
+}
+
+fn Reader.read_founder(edit self, address: Str, supply: Size) {
+  founder = @account(address)
+  if @roster.members[founder].is_founder() { fail Problem.repeated_founder }
+  @total_supply = Size.of(@total_supply + supply) else fail Problem.too_much_supply
+  @roster.make_founder(founder, supply)
+}
+
+fn Reader.read_endorsement(edit self, endorser: Str, endorsed: Str, capacity: Size) {
+  from = @account(endorser)
+  to = @account(endorsed)
+  if from == to { fail Problem.self_endorsement }
+  if @roster.capacity(from, to) > 0 { fail Problem.repeated_endorsement }
+  @roster.endorse(from, to, capacity)
+}
+
+// Finds an account, or adds it if this is its first mention.
+fn Reader.account(edit self, address: Str) -> AccountId {
+  if @ids.get(address) is some(known) { return known }
+  (name, some(community)) = address.cut('@') else fail Problem.bad_account
+  if not (is_name(name) and is_name(community)) { fail Problem.bad_account }
+  id = @roster.add(name, community)
+  @ids[address] = id
+  id
+}
+
+fn is_name(text: Str) -> Bool {
+  not text.is_empty() and text.char_list().all(c => c != '@' and not c.is_unsafe_to_print())
+}
+
+fn parse_units(word: Str) -> Size {
+  number = word.parse_digits(10) else fail Problem.bad_units
+  units = Size.of(number) else fail Problem.bad_units
+  if units == 0 { fail Problem.bad_units }
+  units
+}

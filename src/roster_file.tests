@@ -1,0 +1,34 @@
+test "reads founders, editors and endorsements in any order" {
+  roster = parse(
+    "\u{feff}endorse ada@en björn@sv 2  # met in person\r\n\nfounder ada@en 5\n\teditor ada@sv"
+  )
+  expect roster.members.size == 3
+  expect [0, 1, 2].map(id => roster.address(id)) == ["ada@en", "björn@sv", "ada@sv"]
+  expect roster.members.map(member => member.supply) == [5, 0, 0]
+  expect roster.capacity(0, 1) == 2 and roster.capacity(1, 0) == 0
+}
+
+expect parse("# nothing\n").members.is_empty()
+expect parse("founder a@x {1 << 56}").total_supply() == 1 << 56
+
+fn expect_refusal(line: Str, problem: Problem) {
+  expect parse("founder a@x 1\nendorse a@x b@x 1\n{line}") fails BadLine { number: 3, problem }
+}
+
+test "a mistake is reported with its line" {
+  expect_refusal(each("vouch a@x b@x 1", "founder c@x", "editor c@x 1"), :unknown_line)
+  expect_refusal(
+    "editor {each("c", "@x", "c@", "c@x@y", "c\u{1b}@x", "c@\u{202e}x")}",
+    :bad_account,
+  )
+  expect_refusal("founder c@x {1 << 56}", :too_much_supply)
+  expect_refusal("founder a@x 2", :repeated_founder)
+  expect_refusal("endorse a@x b@x 2", :repeated_endorsement)
+  expect_refusal("endorse b@x b@x 2", :self_endorsement)
+}
+
+test "units are whole, positive and in range" {
+  units = each("0", "-1", "1.5", "many", "72057594037927937", "99999999999999999999")
+  expect_refusal("founder c@x {units}", :bad_units)
+  expect_refusal("endorse b@x a@x {units}", :bad_units)
+}
