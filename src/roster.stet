@@ -10,11 +10,7 @@ pub data Member {
   endorses: Map<AccountId, Size> = Map(),  // The capacity of each endorsement that it has given.
 }
 
-pub fn Member.is_founder(self) -> Bool {
-  claim result == (@supply > 0)
-
-  @supply > 0
-}
+pub fn Member.is_founder(self) -> Bool { @supply > 0 }
 
 pub type Roster { pub readonly members: List<Member> = [] }
 

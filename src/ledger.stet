@@ -1,0 +1,122 @@
+// One account's books: the units that it holds, and those that it has exchanged with each neighbor.
+//
+// Neighbors tell each other running totals, and not amounts. So a message that's repeated or late
+// changes nothing, and any later message makes up for a lost one.
+import ./roster { AccountId, Roster }
+
+// An account's end of its dealings with a neighbor. The two have one link, whichever of them
+// endorses the other, and even if both do.
+pub data Link {
+  capacity: Size = 0,  // That of this account's endorsement of the neighbor, or else 0.
+  sent: Size = 0,
+  received: Size = 0,
+}
+
+// The units that came from the neighbor and haven't gone back. It's negative if more went out.
+pub fn Link.inflow(self) -> Int { @received - @sent }
+
+// How many more units may be sent: the neighbor's own, and then what the endorsement carries.
+pub fn Link.room(self) -> Int { @capacity + @inflow() }
+
+pub type Ledger {
+  pub readonly account_count: Size,
+  pub readonly supply: Size,
+  pub readonly held: Size,
+  pub readonly links: Map<AccountId, Link>,
+}
+  // The books balance.
+  claim @held == @supply + total_inflow(@links, @account_count)
+
+  // No more has gone to a neighbor than its endorsement allows.
+  claim every peer in 0..@account_count { link_in(@links, peer).room() >= 0 }
+
+fn link_in(links: Map<AccountId, Link>, peer: AccountId) -> Link { links.get(peer) else Link {} }
+
+pub spec fn total_inflow(links: Map<AccountId, Link>, account_count: Size) -> Int {
+  range_list(0, account_count).sum(peer => link_in(links, peer).inflow())
+}
+
+// An account starts out knowing only whom it endorses. It learns of an endorser when units arrive.
+pub fn Ledger.new(roster: Roster, owner: AccountId) -> Ledger {
+  require owner < roster.members.size
+  claim result.account_count == roster.members.size
+  claim result.supply == roster.members[owner].supply
+  claim every peer in 0..roster.members.size {
+    result.link(peer) == Link { capacity: roster.capacity(owner, peer) }
+  }
+
+  member = roster.members[owner]
+  var links = Map<AccountId, Link>()
+  for peer, capacity in member.endorses {
+    invariant every other: AccountId {
+      link_in(links, other)
+        == Link { capacity: if _rest.has(other) { 0 } else { roster.capacity(owner, other) } }
+    }
+
+    links[peer] = Link { capacity }
+  }
+
+  proof sum_bounds(range_list(0, roster.members.size), peer => link_in(links, peer).inflow(), 0, 0)
+  Ledger { account_count: roster.members.size, supply: member.supply, held: member.supply, links }
+}
+
+pub fn Ledger.link(self, peer: AccountId) -> Link { link_in(@links, peer) }
+
+// True if the two have the same terms, and no running total has gone backward.
+pub spec fn Ledger.follows(self, earlier: Ledger) -> Bool {
+  @account_count == earlier.account_count
+    and @supply == earlier.supply
+    and every peer in 0..@account_count {
+      @link(peer).capacity == earlier.link(peer).capacity
+        and @link(peer).sent >= earlier.link(peer).sent
+        and @link(peer).received >= earlier.link(peer).received
+    }
+}
+
+pub fn Ledger.send(edit self, to: AccountId, units: Size) {
+  require to < @account_count, units <= @held, units <= @link(to).room()
+  claim @follows(old self)
+  claim @held == old @held - units
+  claim @link(to).sent == (old self).link(to).sent + units
+  claim every peer in 0..@account_count { @link(peer).received == (old self).link(peer).received }
+
+  link = @link(to)
+  put_link(edit @links, @account_count, to, Link { ..link, sent: link.sent + units })
+  @held -= units
+}
+
+// Takes in whatever is new in a neighbor's running total, and returns how many units that is.
+pub fn Ledger.receive(edit self, from: AccountId, total_sent: Size) -> Size {
+  require from < @account_count
+  claim @follows(old self)
+  claim result == max(total_sent - (old self).link(from).received, 0)
+  claim @held == old @held + result
+  claim @link(from).received == (old self).link(from).received + result
+  claim every peer in 0..@account_count { peer == from or @link(peer) == (old self).link(peer) }
+
+  link = @link(from)
+  if total_sent <= link.received { return 0 }
+  units = total_sent - link.received
+  put_link(edit @links, @account_count, from, Link { ..link, received: total_sent })
+  @held += units
+  units
+}
+
+fn put_link(edit links: Map<AccountId, Link>, account_count: Size, peer: AccountId, link: Link) {
+  require peer < account_count
+  claim every other: AccountId {
+    link_in(links, other) == if other == peer { link } else { link_in(old links, other) }
+  }
+
+  claim total_inflow(links, account_count) - total_inflow(old links, account_count)
+    == link.inflow() - link_in(old links, peer).inflow()
+
+  spec before = links
+  links[peer] = link
+  proof sum_differs_at(
+    range_list(0, account_count),
+    peer,
+    other => link_in(before, other).inflow(),
+    other => link_in(links, other).inflow(),
+  )
+}
