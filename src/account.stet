@@ -1,0 +1,203 @@
+// The rules that a node follows for each account that it hosts. They use only that account's state
+// and its neighbors' statements.
+//
+// This is the push-relabel method for maximum flow. Each account has a height, and spare units run
+// downhill. Editors who still need a unit stay at height 0. An account that can't pass its spare
+// units on rises until it can, which may send them back to be routed another way. No account stands
+// more than one step above a neighbor that it has room to send to. So when a founder has risen
+// higher than any route is long, nobody in need is within its reach, and it takes its units back.
+import ./ledger { Ledger }
+import ./roster { AccountId, Roster }
+
+// The only message. It gives the sender's whole view of one link.
+pub data Statement {
+  from: AccountId,
+  to: AccountId,
+  sent: Size,
+  received: Size,
+  height: Size,
+  wants_reply: Bool,
+}
+
+pub type Action =
+  | push(units: Size)       // Sends units along an endorsement.
+  | give_back(units: Size)  // Returns units that it couldn't place.
+  | refuse(units: Size)     // Returns at once units that were sent uphill.
+  | confirm                 // Answers a neighbor.
+  | repeat                  // Asks again for an answer.
+
+// Says that a neighbor is owed a statement, and why.
+pub data Notice { to: AccountId, action: Action }
+
+// The most that a neighbor has reported. Both only grow, so an old value is a safe underestimate.
+data Heard { height: Size = 0, received: Size = 0 }
+
+// What a restart wipes.
+data Memory {
+  heard: Map<AccountId, Heard> = Map(),
+  downhill: Deque<AccountId> = Deque(),  // The neighbors to try at this height, which take turns.
+}
+
+// All but `memory` stands for the node's disk, and is saved before a statement is sent.
+pub type Account {
+  pub readonly id: AccountId,
+  pub readonly ledger: Ledger,
+  ceiling: Size,
+  height: Size = 0,
+  memory: Memory = Memory {},
+}
+
+// A height that no account reaches while it has a route to an editor in need. The shortest route
+// passes only founders and recognized editors, so a crowd of fakes can't raise this past the
+// supply.
+pub fn ceiling(roster: Roster) -> Size {
+  min(roster.members.size, roster.founder_count() + roster.total_supply())
+}
+
+pub fn Account.new(roster: Roster, id: AccountId, ceiling: Size) -> Account {
+  Account { id, ledger: Ledger.new(roster, id), ceiling }
+}
+
+pub fn Account.is_recognized(self) -> Bool { @ledger.supply == 0 and @ledger.held > 0 }
+
+// True until the neighbor is known to have every unit that was sent to it.
+pub fn Account.awaits(self, peer: AccountId) -> Bool {
+  @heard(peer).received < @ledger.link(peer).sent
+}
+
+pub fn Account.statement(self, to: AccountId) -> Statement {
+  link = @ledger.link(to)
+  Statement {
+    from: @id,
+    to,
+    sent: link.sent,
+    received: link.received,
+    height: @height,
+    wants_reply: @awaits(to),
+  }
+}
+
+// True if it's the same account, and has undone neither a transfer nor its recognition.
+pub spec fn Account.follows(self, earlier: Account) -> Bool {
+  @id == earlier.id
+    and @ledger.follows(earlier.ledger)
+    and (@is_recognized() or not earlier.is_recognized())
+}
+
+// True if it has also taken in no units.
+pub spec fn Account.only_sent_since(self, earlier: Account) -> Bool {
+  @follows(earlier) and every peer in 0..@ledger.account_count {
+    @ledger.link(peer).received == earlier.ledger.link(peer).received
+  }
+}
+
+// Starts from what's saved, the first time or after a crash.
+pub fn Account.start(edit self) -> List<Notice> {
+  claim @only_sent_since(old self)
+
+  @memory = Memory {}
+  unconfirmed = @ledger.links.keys().filter(peer => @awaits(peer))
+  unconfirmed.map(to => Notice { to, action: :repeat }) + @pass_on_spare_units()
+}
+
+pub fn Account.receive(edit self, statement: Statement) -> List<Notice> {
+  require statement.to == @id, statement.from < @ledger.account_count
+  claim @follows(old self)
+
+  // It takes in all that the statement says was sent, and nothing else.
+  claim every peer in 0..@ledger.account_count {
+    @ledger.link(peer).received == max(
+      (old @ledger).link(peer).received,
+      if peer == statement.from { statement.sent } else { 0 },
+    )
+  }
+
+  sender = statement.from
+  known = @heard(sender)
+  @memory.heard[sender] = Heard {
+    height: max(known.height, statement.height),
+    received: max(known.received, statement.received),
+  }
+
+  var notices = List<Notice>()
+  units = @ledger.receive(sender, statement.sent)
+
+  // The sender took this account to be lower than it is. Keeping the units would give it room to
+  // send to a neighbor that may be far below it, and heights would no longer measure routes.
+  if units > 0 and statement.height < @height {
+    @ledger.send(sender, units)
+    notices.push(Notice { to: sender, action: :refuse(units) })
+  }
+
+  notices += @pass_on_spare_units()
+  if statement.wants_reply and not notices.any(notice => notice.to == sender) {
+    notices.push(Notice { to: sender, action: :confirm })
+  }
+
+  notices
+}
+
+fn Account.heard(self, peer: AccountId) -> Heard { @memory.heard.get(peer) else Heard {} }
+
+// An editor keeps one unit. A founder offers its supply, or a unit for each account if that's less,
+// until it reaches the ceiling.
+fn Account.units_to_keep(self) -> Size {
+  if @ledger.supply == 0 { return 1 }
+  if @height >= @ceiling { @ledger.supply } else { max(@ledger.supply - @ledger.account_count, 0) }
+}
+
+fn Account.spare_units(self) -> Size { max(@ledger.held - @units_to_keep(), 0) }
+
+fn Account.is_downhill(self, peer: AccountId) -> Bool {
+  @ledger.link(peer).room() > 0 and @heard(peer).height < @height
+}
+
+// Shares the units out evenly, so that one neighbor's friends don't get ahead of other neighbors.
+fn Account.pass_on_spare_units(edit self) -> List<Notice> {
+  claim @only_sent_since(old self)
+
+  var notices = List<Notice>()
+  while @spare_units() > 0 {
+    invariant @only_sent_since(old self)
+
+    peer = @memory.downhill.pop_front() else {
+      @rise()
+      continue
+    }
+
+    if not @is_downhill(peer) { continue }
+    @memory.downhill.push_back(peer)
+    notices.push(@send_share(peer, @memory.downhill.size))
+  }
+
+  notices
+}
+
+fn Account.send_share(edit self, to: AccountId, share_count: Size) -> Notice {
+  require share_count > 0
+  claim @only_sent_since(old self)
+
+  link = @ledger.link(to)
+  units = min(@spare_units().ceil_div(share_count), link.room())
+  @ledger.send(to, units)
+  Notice { to, action: if units <= link.inflow() { :give_back(units) } else { :push(units) } }
+}
+
+// Rises to just above the lowest neighbor that there's room to send to.
+fn Account.rise(edit self) {
+  open = @ledger.links.filter_map((peer, link) => if link.room() > 0 { peer } else { none })
+  lowest = open.map(peer => @heard(peer).height).min()
+  @height = max(@height, @height_above(lowest))
+  for peer in open {
+    if @is_downhill(peer) { @memory.downhill.push_back(peer) }
+  }
+}
+
+// A founder stops at the ceiling, and only goes above it to return another founder's units.
+fn Account.height_above(self, lowest: Size?) -> Size {
+  if @ledger.supply > 0 and @height < @ceiling {
+    return if lowest is some(height) { min(height + 1, @ceiling) } else { @ceiling }
+  }
+
+  (lowest else panic("units that aren't an account's own can always go back")) + 1
+}

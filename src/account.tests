@@ -1,0 +1,79 @@
+import ./roster_file
+
+const ada = 0
+const bob = 1
+const cyd = 2
+
+fn open(id: AccountId) -> Account {
+  roster = roster_file.parse("""
+    founder ada@en 3
+    endorse ada@en bob@de 3
+    endorse ada@en cyd@fr 3
+    endorse bob@de cyd@fr 1
+    """)
+  Account.new(roster, id, ceiling(roster))
+}
+
+fn transfer(from: AccountId, to: AccountId, sent: Size, height: Size) -> Statement {
+  Statement { from, to, sent, received: 0, height, wants_reply: true }
+}
+
+test "a founder shares its supply among those it endorses" {
+  var founder = open(ada)
+  expect founder.start()
+    == [Notice { to: bob, action: :push(2) }, Notice { to: cyd, action: :push(1) }]
+  expect not founder.is_recognized()
+}
+
+test "an editor keeps one unit, pushes what it can and returns the rest" {
+  var editor = open(bob)
+  expect editor.start().is_empty() and not editor.is_recognized()
+  expect editor.receive(transfer(ada, bob, sent: 3, height: 1))
+    == [Notice { to: cyd, action: :push(1) }, Notice { to: ada, action: :give_back(1) }]
+  expect editor.is_recognized() and editor.ledger.held == 1
+}
+
+test "a repeated statement is only confirmed, and a confirmation gets no answer" {
+  var editor = open(bob), founder = open(ada)
+  for _ in 0..2 {
+    expect editor.receive(transfer(ada, bob, sent: 1, height: 1))
+      == [Notice { to: ada, action: :confirm }]
+    expect editor.ledger.held == 1
+  }
+
+  _ = founder.start()
+  expect founder.receive(editor.statement(ada)).is_empty()
+}
+
+test "a returned unit is rerouted to a lower neighbor" {
+  var founder = open(ada)
+  _ = founder.start()
+  expect founder.receive(transfer(bob, ada, sent: 1, height: 2))
+    == [Notice { to: cyd, action: :push(1) }, Notice { to: bob, action: :confirm }]
+}
+
+test "units that were sent uphill are refused" {
+  var editor = open(cyd)
+  _ = editor.receive(transfer(ada, cyd, sent: 2, height: 1))
+  expect editor.height == 2
+  expect editor.receive(transfer(bob, cyd, sent: 1, height: 1))
+    == [Notice { to: bob, action: :refuse(1) }]
+}
+
+test "a founder with nobody to endorse keeps its supply" {
+  roster = roster_file.parse("founder ada@en 3\neditor bob@de")
+  var founder = Account.new(roster, ada, ceiling(roster))
+  expect founder.start().is_empty() and founder.ledger.held == 3
+}
+
+test "a restart forgets confirmations, and asks again without sending more" {
+  var founder = open(ada), editor = open(cyd)
+  _ = founder.start()
+  _ = editor.receive(founder.statement(cyd))
+  _ = founder.receive(editor.statement(ada))
+  expect not founder.awaits(cyd)
+
+  expect founder.start()
+    == [Notice { to: bob, action: :repeat }, Notice { to: cyd, action: :repeat }]
+  expect founder.statement(cyd) == transfer(ada, cyd, sent: 1, height: 1)
+}
