@@ -1,0 +1,123 @@
+// All the accounts, and the statements in flight between them. Its methods are all that can happen
+// to those, so its claims hold for any order of deliveries, losses, duplicates and restarts.
+import ./account { Account, Notice, Statement }
+import ./ledger { Link }
+import ./roster { AccountId, Roster }
+
+pub type Federation {
+  pub readonly roster: Roster,
+  pub readonly accounts: List<Account>,
+  pub readonly in_flight: List<Statement> = [],
+}
+  claim @accounts.size == @roster.members.size
+  claim every id in 0..@accounts.size { has_terms_of(@roster, id, @accounts[id]) }
+
+  // Nobody has taken in units that weren't sent.
+  claim every from in 0..@accounts.size {
+    every to in 0..@accounts.size {
+      @accounts[to].ledger.link(from).received <= @accounts[from].ledger.link(to).sent
+    }
+  }
+
+  // A statement may be out of date, but it never overstates what was sent.
+  claim every statement in @in_flight {
+    statement.from < @accounts.size
+      and statement.to < @accounts.size
+      and statement.sent <= @accounts[statement.from].ledger.link(statement.to).sent
+  }
+
+// True if the account has the supply and the endorsements that the roster gives it.
+spec fn has_terms_of(roster: Roster, id: AccountId, holder: Account) -> Bool {
+  id < roster.members.size
+    and holder.id == id
+    and holder.ledger.account_count == roster.members.size
+    and holder.ledger.supply == roster.members[id].supply
+    and every peer in 0..roster.members.size {
+      holder.ledger.link(peer).capacity == roster.capacity(id, peer)
+    }
+}
+
+pub fn Federation.new(take roster: Roster) -> Federation {
+  claim identical(result.roster, old roster)
+
+  ceiling = account.ceiling(roster)
+  var accounts = List<Account>()
+  for id in 0..roster.members.size {
+    invariant accounts.size == id
+    invariant every made in 0..id { has_terms_of(roster, made, accounts[made]) }
+    invariant every made in 0..id {
+      every peer in 0..roster.members.size { accounts[made].ledger.link(peer).received == 0 }
+    }
+
+    accounts.push(Account.new(roster, id, ceiling))
+  }
+
+  Federation { roster, accounts }
+}
+
+// True if the roster is the same, and everyone who was recognized still is.
+pub spec fn Federation.follows(self, earlier: Federation) -> Bool {
+  identical(@roster, earlier.roster) and every id in 0..@accounts.size {
+    @accounts[id].is_recognized() or not earlier.accounts[id].is_recognized()
+  }
+}
+
+// Starts or restarts an account.
+pub fn Federation.start(edit self, id: AccountId) -> List<Notice> {
+  require id < @accounts.size
+  claim @follows(old self)
+
+  @accounts[id].start()
+}
+
+// Sends an account's current statement to a neighbor.
+pub fn Federation.post(edit self, from: AccountId, to: AccountId) {
+  require from < @accounts.size, to < @accounts.size
+  claim @follows(old self)
+
+  @in_flight.push(@accounts[from].statement(to))
+}
+
+// The statement stays in flight, and can be delivered again until it's discarded.
+pub fn Federation.deliver(edit self, at: Size) -> List<Notice> {
+  require at < @in_flight.size
+  claim @follows(old self)
+
+  // Any statement that gets through completes all the transfers that it counts.
+  claim @link(@in_flight[at].to, @in_flight[at].from).received >= @in_flight[at].sent
+
+  statement = @in_flight[at]
+  @accounts[statement.to].receive(statement)
+}
+
+// The last statement in flight takes its place.
+pub fn Federation.discard(edit self, at: Size) {
+  require at < @in_flight.size
+  claim @follows(old self)
+
+  _ = @in_flight.swap_remove(at)
+}
+
+pub fn Federation.link(self, owner: AccountId, peer: AccountId) -> Link {
+  require owner < @accounts.size
+
+  @accounts[owner].ledger.link(peer)
+}
+
+// The units that one account has sent and the other hasn't yet taken in.
+pub fn Federation.in_transit(self, from: AccountId, to: AccountId) -> Int {
+  require from < @accounts.size, to < @accounts.size
+  claim result >= 0
+
+  @link(from, to).sent - @link(to, from).received
+}
+
+// The units that have arrived by an endorsement and haven't been sent back.
+pub fn Federation.carried(self, from: AccountId, to: AccountId) -> Size {
+  require from < @accounts.size, to < @accounts.size
+
+  // No endorsement carries more than its capacity, and nothing is carried without one.
+  claim result <= @roster.capacity(from, to)
+
+  max(@link(to, from).inflow(), 0)
+}
