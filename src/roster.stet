@@ -41,6 +41,8 @@ pub fn Roster.capacity(self, from: AccountId, to: AccountId) -> Size {
   @members[from].endorses.get(to) else 0
 }
 
+pub fn Roster.ids(self) -> List<AccountId> { List.filled_by(@members.size, id => AccountId(id)) }
+
 pub fn Roster.total_supply(self) -> Int { @members.sum(member => member.supply) }
 
 pub fn Roster.founder_count(self) -> Size { @members.count(member => member.is_founder()) }

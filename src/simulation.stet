@@ -1,0 +1,134 @@
+// Runs a node for each community on an unreliable network, a round at a time. A seed decides every
+// fault, so a run can be repeated exactly.
+import random
+import ./event { Event, Totals }
+import ./federation { Federation }
+import ./node { Node }
+import ./roster { Roster }
+
+// At 100, a run would never end.
+pub type Percent = Int where 0 <= it <= 99
+pub type Delay = Int where 1 <= it <= 1000
+
+// The defaults describe a perfect network.
+pub data Faults {
+  seed: Int = 0,
+  loss: Percent = 0,
+  duplicates: Percent = 0,
+  delay: Delay = 1,  // How many rounds a statement takes between nodes, on average.
+  restarts: Size = 0,
+}
+
+const mean_rounds_between_crashes = 5
+const mean_rounds_down = 10
+const trips_before_reminder = 4
+
+pub type Simulation {
+  pub readonly state: Federation,
+  pub readonly nodes: List<Node>,
+  pub readonly round: Int = 0,
+  pub readonly totals: Totals = Totals {},
+  hosts: List<Size>,  // For each account, the position of its node.
+  faults: Faults,
+  rng: random.Rng,
+  crashes_left: Size,
+  down: List<Size> = [],  // The positions of the nodes that have crashed and not yet restarted.
+}
+
+pub fn Simulation.new(take roster: Roster, faults: Faults) -> Simulation {
+  var nodes = List<Node>(), hosts = List.filled(roster.members.size, Size(0))
+  for community, accounts in roster.ids().group_by(id => roster.members[id].community) {
+    for id in accounts { hosts[id] = nodes.size }
+    nodes.push(Node.new(community, accounts))
+  }
+
+  Simulation {
+    state: Federation.new(roster),
+    nodes,
+    hosts,
+    faults,
+    rng: random.new(faults.seed),
+    crashes_left: faults.restarts,
+  }
+}
+
+// Runs until nothing more can happen, and passes on each event with its round.
+pub fn Simulation.run<E>(edit self, watch: fn(Int, Event) fails E) {
+  while not @is_finished() {
+    for event in @run_round() { watch(@round, event) }
+  }
+}
+
+fn Simulation.is_finished(self) -> Bool {
+  @state.in_flight.is_empty() and not @can_crash() and @nodes.all(node => node.is_idle())
+}
+
+fn Simulation.can_crash(self) -> Bool { @crashes_left > 0 and not @nodes.is_empty() }
+
+fn Simulation.run_round(edit self) -> List<Event> {
+  var events = List<Event>()
+  @round += 1
+  if @round == 1 {
+    for edit node in @nodes { node.start(edit @state, edit events) }
+  } else {
+    @restart_some_nodes(edit events)
+    @maybe_crash_a_node(edit events)
+
+    // Going backward skips this round's new statements, even those that a discard moves.
+    for at in reverse 0..@state.in_flight.size { @carry(at, edit events) }
+  }
+
+  if @round % (trips_before_reminder * @faults.delay) == 0 {
+    for edit node in @nodes { node.remind(edit @state, edit events) }
+  }
+
+  for event in events { @totals.add(event) }
+  events
+}
+
+fn Simulation.maybe_crash_a_node(edit self, edit events: List<Event>) {
+  if not (@can_crash() and @one_in(mean_rounds_between_crashes)) { return }
+  at = @rng.below(@nodes.size)
+  if not @nodes[at].is_up { return }
+  @nodes[at].crash()
+  @down.push(at)
+  @crashes_left -= 1
+  events.push(:crashed(@nodes[at].community))
+}
+
+fn Simulation.restart_some_nodes(edit self, edit events: List<Event>) {
+  for at in replace(edit @down, []) {
+    if @one_in(mean_rounds_down) {
+      events.push(:restarted(@nodes[at].community))
+      @nodes[at].start(edit @state, edit events)
+    } else {
+      @down.push(at)
+    }
+  }
+}
+
+// Decides what becomes of one statement in this round. One between two accounts of the same node
+// doesn't cross the network, and only a crash can lose it.
+fn Simulation.carry(edit self, at: Size, edit events: List<Event>) {
+  statement = @state.in_flight[at]
+  host = @hosts[statement.to]
+  is_remote = host != @hosts[statement.from]
+  if is_remote and not @one_in(@faults.delay) { return }
+
+  if not @nodes[host].is_up or (is_remote and @happens(@faults.loss)) {
+    events.push(:lost(statement.from, statement.to))
+    @state.discard(at)
+    return
+  }
+
+  @nodes[host].receive(edit @state, at, edit events)
+  if is_remote and @happens(@faults.duplicates) {
+    events.push(:duplicated(statement.from, statement.to))
+  } else {
+    @state.discard(at)
+  }
+}
+
+fn Simulation.one_in(edit self, count: Int) -> Bool { @rng.below(count) == 0 }
+
+fn Simulation.happens(edit self, chance: Percent) -> Bool { @rng.below(100) < chance }

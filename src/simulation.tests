@@ -1,0 +1,67 @@
+import ./helpers { most_recognizable, random_faults, random_roster, settle }
+import ./roster_file
+
+fn recognized_count(state: Federation) -> Int {
+  state.accounts.count(holder => holder.is_recognized())
+}
+
+test "as many editors are recognized as any routing allows, whatever fails" (seed: Int) {
+  given = random_roster(seed)
+  state = settle(given, random_faults(seed))
+  expect recognized_count(state) == most_recognizable(given)
+
+  // Every unit has come to rest, with an editor who uses it or back with a founder.
+  expect state.accounts.sum(holder => holder.ledger.held) == given.total_supply()
+  expect state.accounts.all(holder => holder.ledger.held <= max(holder.ledger.supply, 1))
+}
+
+test "a unit is rerouted to make way for one that has no other route" {
+  given = roster_file.parse("""
+    founder ada@en 1
+    founder bea@de 1
+    endorse ada@en cyd@fr 1
+    endorse ada@en dov@es 1
+    endorse bea@de cyd@fr 1
+    """)
+  state = settle(given, random_faults(each(0..20)))
+  expect [state.carried(0, 2), state.carried(0, 3), state.carried(1, 2)] == [0, 1, 1]
+}
+
+fn ring(units: Int) -> Roster {
+  roster_file.parse("""
+    founder ada@en {units}
+    endorse ada@en bob@de {units}
+    endorse bob@de cyd@fr {units}
+    endorse cyd@fr ada@en {units}
+    """)
+}
+
+test "the worst networks still settle" {
+  faults = each(
+    Faults { loss: 99 },
+    Faults { duplicates: 99 },
+    Faults { delay: 1000 },
+    Faults { restarts: 1000 },
+  )
+  expect recognized_count(settle(ring(3), faults)) == 2
+}
+
+expect settle(ring(1 << 56)).accounts[0].ledger.held == (1 << 56) - 2
+expect settle(Roster.new(), Faults { restarts: 3 }).accounts.is_empty()
+
+fn totals_of(faults: Faults) -> Totals {
+  var run = Simulation.new(ring(3), faults)
+  run.run((_, _) => {})
+  run.totals
+}
+
+test "faults happen when they're asked for, and a seed repeats them" {
+  perfect = totals_of(Faults {})
+  expect perfect == Totals { posted: perfect.posted }
+
+  faults = Faults { seed: 7, loss: 50, duplicates: 50, restarts: 4 }
+  totals = totals_of(faults)
+  expect totals.lost > 0 and totals.duplicated > 0 and totals.restarts == 4
+  expect totals_of(faults) == totals
+  expect totals_of(Faults { ..faults, seed: 8 }) != totals
+}
