@@ -1,0 +1,30 @@
+import ./helpers { random_faults, random_roster, settle }
+import ./roster_file
+
+test "a chain may pass through another founder" {
+  state = settle(roster_file.parse("""
+    founder ada@en 1
+    founder bea@de 1
+    endorse ada@en bea@de 1
+    endorse bea@de cyd@fr 2
+    endorse cyd@fr dov@es 1
+    """))
+  expect recognitions(state)
+    == [Recognition { editor: 2, chain: [1, 2] }, Recognition { editor: 3, chain: [0, 1, 2, 3] }]
+}
+
+test "the chains have no loops, and together fit every supply and capacity" (seed: Int) {
+  given = random_roster(seed)
+  var left = copy given.members
+  for found in recognitions(settle(given, random_faults(seed))) {
+    chain = found.chain
+    expect chain.last() == found.editor and Set.of(chain).size == chain.size
+    expect left[chain[0]].supply > 0
+    left[chain[0]].supply -= 1
+    for at in 1..chain.size {
+      edit capacity = left[chain[at - 1]].endorses.get_or_insert(chain[at], 0)
+      expect capacity > 0
+      capacity -= 1
+    }
+  }
+}
