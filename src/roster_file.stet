@@ -1,7 +1,10 @@
 // The text form of a roster, which README.md describes.
 import ./roster { AccountId, Roster }
 
+const byte_order_mark = "\u{feff}"
+
 pub table Problem      | message: Str {
+  not_utf8             | "the line isn't UTF-8"
   unknown_line         | "expected `founder ACCOUNT UNITS`, `editor ACCOUNT` or `endorse FROM TO UNITS`"
   bad_account          | "an account is written NAME@COMMUNITY, in printable characters"
   bad_units            | "units must be a whole number from 1 to 2^56"
@@ -19,20 +22,19 @@ type Reader {
   total_supply: Size = 0,
 }
 
-pub fn parse(text: Str) -> Roster {
+pub fn parse(contents: [u8]) -> Roster {
   var reader = Reader {}
-  for index, line in text.trim_prefix("\u{feff}").lines() {
-    (content, _) = line.cut('#')
-    reader.read_line(content.words().list()) catch problem {
-      fail BadLine { number: index + 1, problem }
-    }
+  for index, line in contents.split('\n').list() {
+    reader.read_line(line) catch problem { fail BadLine { number: index + 1, problem } }
   }
 
   reader.roster
 }
 
-fn Reader.read_line(edit self, words: [Str]) {
-  match words {
+fn Reader.read_line(edit self, line: [u8]) {
+  text = line.utf8() else fail Problem.not_utf8
+  (content, _) = text.trim_prefix(byte_order_mark).cut('#')
+  match content.words().list() {
     [] => {}
     ["editor", address] => _ = @account(address)
     ["founder", address, units] => @read_founder(address, parse_units(units))

@@ -9,6 +9,7 @@ test "reads founders, editors and endorsements in any order" {
 }
 
 expect parse("# nothing\n").members.is_empty()
+expect parse(['\n', 0xff]) fails BadLine { number: 2, problem: :not_utf8 }
 expect parse("founder a@x {1 << 56}").total_supply() == 1 << 56
 
 fn expect_refusal(line: Str, problem: Problem) {

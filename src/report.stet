@@ -1,0 +1,100 @@
+// The text that the command prints.
+import ./chains
+import ./event { Event }
+import ./exclusions { Bottleneck }
+import ./federation { Federation }
+import ./roster { AccountId, Roster }
+import ./simulation { Simulation }
+
+// Describes a run that has finished.
+pub fn outcome(run: Simulation) -> Text {
+  state = run.state
+  left_out = exclusions.explain(state)
+  var sections: List<Text> = [recognized(state)]
+  sections += left_out.bottlenecks.map(group => bottleneck(state.roster, group))
+  if not left_out.unconnected.is_empty() {
+    sections.push(unconnected(state.roster, left_out.unconnected))
+  }
+
+  sections.push(units(state) + network(run))
+  sections.join("\n")
+}
+
+// Describes an event in one line.
+pub fn trace_line(roster: Roster, round: Int, event: Event) -> Text {
+  description = match event {
+    :posted(from, to, action) => {
+      verb = match action {
+        :push(count) => "pushes {count} to"
+        :give_back(count) => "returns {count} to"
+        :refuse(count) => "refuses {count} from"
+        :confirm => "confirms to"
+        :repeat => "repeats itself to"
+      }
+
+      "{roster.address(from)} {verb} {roster.address(to)}"
+    }
+    :lost(from, to) => "a message is lost: {route(roster, [from, to])}"
+    :duplicated(from, to) => "a message is duplicated: {route(roster, [from, to])}"
+    :recognized(editor) => "{roster.address(editor)} is recognized"
+    :crashed(community) => "node {community} crashes"
+    :restarted(community) => "node {community} restarts"
+  }
+
+  "round {round}: {description}\n"
+}
+
+fn recognized(state: Federation) -> Text {
+  found = chains.recognitions(state)
+  editor_count = state.roster.members.size - state.roster.founder_count()
+  section(
+    "Recognized {found.size.with_commas()} of {editor_count.with_noun("editor", "editors")}",
+    found.map(one => "{state.roster.address(one.editor)}: {route(state.roster, one.chain)}"),
+  )
+}
+
+fn bottleneck(roster: Roster, group: Bottleneck) -> Text {
+  var lines = group.spent_founders.map(id => {
+    "spent founder: {roster.address(id)}, supply {roster.members[id].supply}"
+  })
+
+  lines += group.full_endorsements.map(full => {
+    "full endorsement: {route(roster, [full.from, full.to])}, capacity {full.capacity}"
+  })
+
+  lines.push("recognized: {addresses(roster, group.recognized).join(", ")}")
+  lines.push("excluded: {addresses(roster, group.excluded).join(", ")}")
+
+  editor_count = group.recognized.size + group.excluded.size
+  section(
+    "Bottleneck: {group.recognized.size.with_noun("unit", "units")} for {editor_count.with_commas()} editors",
+    lines,
+  )
+}
+
+fn unconnected(roster: Roster, ids: [AccountId]) -> Text {
+  section("Excluded, with no chain of endorsements from a founder", addresses(roster, ids))
+}
+
+fn units(state: Federation) -> Text {
+  used = state.accounts.sum(holder => if holder.is_recognized() { holder.ledger.held } else { 0 })
+  unused =
+    state.accounts.sum(holder => if holder.ledger.supply > 0 { holder.ledger.held } else { 0 })
+  "Units: {state.roster.total_supply().with_commas()} supplied, {used.with_commas()} used, "
+    + "{unused.with_commas()} left with founders\n"
+}
+
+fn network(run: Simulation) -> Text {
+  totals = run.totals
+  "Network: {run.nodes.size.with_noun("node", "nodes")}, {run.round.with_noun("round", "rounds")}, "
+    + "{totals.posted.with_noun("message", "messages")}, {totals.lost.with_commas()} lost, "
+    + "{totals.duplicated.with_commas()} duplicated, {totals.restarts.with_noun("restart", "restarts")}\n"
+}
+
+fn section(title: Str, lines: [Text]) -> Text {
+  "{title}\n" + lines.map(line => "  {line}\n").join("")
+}
+
+fn addresses(roster: Roster, ids: [AccountId]) -> List<Text> { ids.map(id => roster.address(id)) }
+
+fn route(roster: Roster, ids: [AccountId]) -> Text { addresses(roster, ids).join(" -> ") }
