@@ -2,6 +2,7 @@
 import cli
 import io
 import system
+import ./invent { Plan, invent }
 import ./report
 import ./roster_file { BadLine }
 import ./simulation { Delay, Faults, Percent, Simulation }
@@ -10,6 +11,7 @@ import ./simulation { Delay, Faults, Percent, Simulation }
 type Command =
   // negotiate over the endorsements in a file, or - for standard input
   | run(file: cli.FileOrDash, RunOptions)
+  | invent(Plan)  // print made-up endorsements, with a crowd of fakes
 
 data RunOptions {
   seed: Int = 1,            // decides every fault
@@ -53,5 +55,6 @@ fn main() -> u8 {
 fn perform(command: Command) {
   match command {
     :run(file, options) => run(file, options)
+    :invent(plan) => io.with_stdout(print => print(roster_file.format(invent(plan))))
   }
 }

@@ -76,3 +76,12 @@ test "an empty file recognizes nobody" with scenarios {
     expect run_command("run -", input: "").stdout.starts_with("Recognized 0 of 0 editors\n")
   })
 }
+
+test "invented endorsements can be run" with scenarios {
+  with_tool(() => {
+    invented = run_command("invent --founders 1 --editors 0 --fakes 30 --careless 3")
+    expect invented.exit_code == 0
+    expect run_command("run -", input: invented.stdout).stdout
+      .starts_with("Recognized 3 of 30 editors\n")
+  })
+}

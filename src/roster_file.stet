@@ -31,6 +31,24 @@ pub fn parse(contents: [u8]) -> Roster {
   reader.roster
 }
 
+pub fn format(roster: Roster) -> Text {
+  var accounts = "", endorsements = ""
+  for id, member in roster.members {
+    address = roster.address(id)
+    accounts += if member.is_founder() {
+      "founder {address} {member.supply}\n"
+    } else {
+      "editor {address}\n"
+    }
+
+    for to, capacity in member.endorses {
+      endorsements += "endorse {address} {roster.address(to)} {capacity}\n"
+    }
+  }
+
+  accounts + endorsements
+}
+
 fn Reader.read_line(edit self, line: [u8]) {
   text = line.utf8() else fail Problem.not_utf8
   (content, _) = text.trim_prefix(byte_order_mark).cut('#')
