@@ -1,0 +1,31 @@
+#!/bin/sh
+# Runs the built program on large rosters.
+set -e
+
+expect_line() {
+  grep -qxF -- "$1" out || { echo "expected '$1', but the output ends:"; tail -n 2 out; exit 1; }
+}
+
+# A huge crowd gains only what its one endorsement carries.
+"$PROGRAM" invent --founders 1 --editors 0 --fakes 100000 --careless 3 > crowd
+"$PROGRAM" run crowd > out
+expect_line 'Bottleneck: 3 units for 100,000 editors'
+expect_line '  full endorsement: founder1@en -> fake1@de, capacity 3'
+expect_line 'Units: 100,000 supplied, 3 used, 99,997 left with founders'
+
+# A bad network ends with the same totals and bottlenecks as a perfect one.
+summary() { grep -E '^(Recognized|Bottleneck|Units|  full|  spent)' "$1" | sort; }
+"$PROGRAM" invent --communities 30 --editors 1000 --fakes 1000 > mixed
+"$PROGRAM" run mixed --loss 0 --duplicates 0 --delay 1 --restarts 0 > perfect
+"$PROGRAM" run - --loss 50 --duplicates 30 --restarts 2000 < mixed > out
+summary perfect > expected
+grep -q '^Bottleneck' expected
+summary out | diff expected -
+
+# Spare units find their way back along a long chain.
+awk 'BEGIN {
+  print "founder u0@c0 5000"
+  for (i = 1; i <= 1000; i++) printf "endorse u%d@c%d u%d@c%d 5000\n", i - 1, (i - 1) % 7, i, i % 7
+}' > line
+"$PROGRAM" run line > out
+expect_line 'Units: 5,000 supplied, 1,000 used, 4,000 left with founders'
