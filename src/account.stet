@@ -158,8 +158,6 @@ fn Account.pass_on_spare_units(edit self) -> List<Notice> {
 
   var notices = List<Notice>()
   while @spare_units() > 0 {
-    invariant @only_sent_since(old self)
-
     peer = @memory.downhill.pop_front() else {
       @rise()
       continue

@@ -28,8 +28,6 @@ pub fn recognitions(state: Federation) -> List<Recognition> {
         == any found in listed { found.editor == id }
     }
 
-    invariant every found in listed { is_unbroken(state.roster, found.chain, found.editor) }
-
     if not holder.is_recognized() { continue }
     chain = tracer.shortest_chain(state, editor)
     tracer.use_up(chain)
@@ -69,8 +67,6 @@ fn Tracer.shortest_chain(self, state: Federation, editor: AccountId) -> List<Acc
     invariant are_endorsements(state.roster, next)
 
     for from in @suppliers[to] {
-      invariant are_endorsements(state.roster, next)
-
       traced = Size(@traced.get((from, to)) else 0)
       if from == editor or next.has(from) or state.carried(from, to) <= traced { continue }
       next[from] = to

@@ -44,7 +44,6 @@ pub fn Federation.new(take roster: Roster) -> Federation {
   var accounts = List<Account>()
   for id in 0..roster.members.size {
     invariant accounts.size == id
-    invariant every made in 0..id { has_terms_of(roster, made, accounts[made]) }
     invariant every made in 0..id {
       every peer in 0..roster.members.size { accounts[made].ledger.link(peer).received == 0 }
     }

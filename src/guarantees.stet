@@ -13,7 +13,6 @@ pub proof fn units_are_conserved(state: Federation) {
     books_balance(state, id)
   }
 
-  sum_same(all, id => held(state, id), id => supply(state, id) + inflow_from(state, all, id))
   transfers_cancel_out(state, all)
 }
 
@@ -32,12 +31,6 @@ pub proof fn reach_is_limited(state: Federation, group: Set<Int>) {
   } by {
     sum_le(others, from => carried(state, from, to), from => capacity(state, from, to))
   }
-
-  sum_le(
-    members,
-    to => carried_from(state, others, to),
-    to => others.sum(from => capacity(state, from, to)),
-  )
 }
 
 // Each recognition in such a group is paid for by a unit that was carried in. So the accounts that

@@ -56,7 +56,6 @@ pub fn Ledger.new(roster: Roster, owner: AccountId) -> Ledger {
     links[peer] = Link { capacity }
   }
 
-  proof sum_bounds(range_list(0, roster.members.size), peer => link_in(links, peer).inflow(), 0, 0)
   Ledger { account_count: roster.members.size, supply: member.supply, held: member.supply, links }
 }
 
