@@ -26,6 +26,10 @@ pub type Action =
   | confirm                 // Answers a neighbor.
   | repeat                  // Asks again for an answer.
 
+// A confirmation is never answered. If it were, each duplicate would start an exchange of its own,
+// and two busy neighbors could flood the network.
+pub fn Action.wants_reply(self) -> Bool { self is not :confirm }
+
 // Says that a neighbor is owed a statement, and why.
 pub data Notice { to: AccountId, action: Action }
 
@@ -65,7 +69,7 @@ pub fn Account.awaits(self, peer: AccountId) -> Bool {
   @heard(peer).received < @ledger.link(peer).sent
 }
 
-pub fn Account.statement(self, to: AccountId) -> Statement {
+pub fn Account.statement(self, to: AccountId, action: Action) -> Statement {
   link = @ledger.link(to)
   Statement {
     from: @id,
@@ -73,7 +77,7 @@ pub fn Account.statement(self, to: AccountId) -> Statement {
     sent: link.sent,
     received: link.received,
     height: @height,
-    wants_reply: @awaits(to),
+    wants_reply: action.wants_reply(),
   }
 }
 

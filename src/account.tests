@@ -42,7 +42,7 @@ test "a repeated statement is only confirmed, and a confirmation gets no answer"
   }
 
   _ = founder.start()
-  expect founder.receive(editor.statement(ada)).is_empty()
+  expect founder.receive(editor.statement(ada, :confirm)).is_empty()
 }
 
 test "a returned unit is rerouted to a lower neighbor" {
@@ -69,11 +69,11 @@ test "a founder with nobody to endorse keeps its supply" {
 test "a restart forgets confirmations, and asks again without sending more" {
   var founder = open(ada), editor = open(cyd)
   _ = founder.start()
-  _ = editor.receive(founder.statement(cyd))
-  _ = founder.receive(editor.statement(ada))
+  _ = editor.receive(founder.statement(cyd, :repeat))
+  _ = founder.receive(editor.statement(ada, :confirm))
   expect not founder.awaits(cyd)
 
   expect founder.start()
     == [Notice { to: bob, action: :repeat }, Notice { to: cyd, action: :repeat }]
-  expect founder.statement(cyd) == transfer(ada, cyd, sent: 1, height: 1)
+  expect founder.statement(cyd, :repeat) == transfer(ada, cyd, sent: 1, height: 1)
 }

@@ -1,6 +1,6 @@
 // All the accounts, and the statements in flight between them. Its methods are all that can happen
 // to those, so its claims hold for any order of deliveries, losses, duplicates and restarts.
-import ./account { Account, Notice, Statement }
+import ./account { Account, Action, Notice, Statement }
 import ./ledger { Link }
 import ./roster { AccountId, Roster }
 
@@ -70,11 +70,11 @@ pub fn Federation.start(edit self, id: AccountId) -> List<Notice> {
 }
 
 // Sends an account's current statement to a neighbor.
-pub fn Federation.post(edit self, from: AccountId, to: AccountId) {
+pub fn Federation.post(edit self, from: AccountId, to: AccountId, action: Action) {
   require from < @accounts.size, to < @accounts.size
   claim @follows(old self)
 
-  @in_flight.push(@accounts[from].statement(to))
+  @in_flight.push(@accounts[from].statement(to, action))
 }
 
 // The statement stays in flight, and can be delivered again until it's discarded.

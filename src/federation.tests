@@ -14,11 +14,11 @@ fn triangle() -> Federation {
 test "units whose statement was lost arrive with the next one, and only once" {
   var federation = triangle()
   _ = federation.start(0)
-  federation.post(0, 1)
+  federation.post(0, 1, :repeat)
   federation.discard(0)
   expect federation.in_transit(0, 1) == 3 and federation.carried(0, 1) == 0
 
-  federation.post(0, 1)
+  federation.post(0, 1, :repeat)
   for _ in 0..2 {
     _ = federation.deliver(0)
     _ = federation.start(1)
@@ -35,7 +35,7 @@ test "every unit is somewhere after any steps" (steps: List<Step>) {
     waiting = federation.in_flight.size
     match step {
       :start(id) => _ = federation.start(id)
-      :post(from, to) => federation.post(from, to)
+      :post(from, to) => federation.post(from, to, :repeat)
       :deliver(at) => if waiting > 0 { _ = federation.deliver(Int(at) % waiting) }
       :discard(at) => if waiting > 0 { federation.discard(Int(at) % waiting) }
     }

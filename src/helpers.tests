@@ -27,7 +27,7 @@ pub fn random_faults(seed: Int) -> Faults {
   Faults {
     seed,
     loss: rng.below(70),
-    duplicates: rng.below(50),
+    duplicates: rng.below(80),
     delay: rng.between(1, 6),
     restarts: rng.below(30),
   }

@@ -62,7 +62,7 @@ fn Node.post(
   notice: Notice,
   edit events: List<Event>,
 ) {
-  state.post(from, notice.to)
-  if state.accounts[from].awaits(notice.to) { @timers[(from, notice.to)] = false }
+  state.post(from, notice.to, notice.action)
+  if notice.action.wants_reply() { @timers[(from, notice.to)] = false }
   events.push(:posted(from, notice.to, notice.action))
 }

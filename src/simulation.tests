@@ -65,3 +65,14 @@ test "faults happen when they're asked for, and a seed repeats them" {
   expect totals_of(faults) == totals
   expect totals_of(Faults { ..faults, seed: 8 }) != totals
 }
+
+const storm: Str = embed "../test/storm.txt"
+
+test "duplicates don't set off a storm of confirmations" {
+  faults = Faults { seed: 519, loss: 10, duplicates: 67, restarts: 5 }
+  var run = Simulation.new(roster_file.parse(storm), faults)
+  while not run.is_finished() {
+    _ = run.run_round()
+    expect run.state.in_flight.size < 1000
+  }
+}
