@@ -15,5 +15,19 @@
    carry.
 4. Every final recognition has an unbroken chain back to a founder.
 5. An editor who has been recognized stays recognized while units are rerouted.
-6. Nobody is excluded while a spare unit could still be routed to them, and the bottlenecks that are
-   listed account for every exclusion.
+6. Nobody is excluded while a spare unit could still be routed to them, and every exclusion is
+   explained, by a bottleneck or by there being no chain of endorsements from a founder.
+
+## Other rules
+- Names are compared exactly, so Ada@en and ada@en are different accounts.
+- A file is refused if an account endorses itself, or if a founder or an endorsement is given twice.
+- A supply or a capacity is from 1 to 2^56, and the supplies add up to no more than that.
+- Founders can be endorsed, and pass on each other's units, but none ends with more than it supplied.
+- Beyond its own accounts and their neighbors, a node knows only two numbers that are fixed at the
+  start: how many accounts there are, and the height at which a founder takes its units back.
+- A crash keeps a node's books and heights. It wipes its timers and what it heard of its neighbors'
+  heights and confirmations, and messages that reach the node while it's down are lost.
+- A message within one community takes one round, and only a crash can lose it.
+- Every crash that `--restarts` asks for happens, even if the nodes have settled by then.
+- The simulation sees when the nodes have settled, and works out the chains and bottlenecks from
+  their books. The nodes don't detect the end themselves.
