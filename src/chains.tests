@@ -1,4 +1,4 @@
-import ./helpers { random_faults, random_roster, settle }
+import ./helpers { Shape, random_faults, random_roster, settle }
 import ./roster_file
 
 test "a chain may pass through another founder" {
@@ -13,8 +13,11 @@ test "a chain may pass through another founder" {
     == [Recognition { editor: 2, chain: [1, 2] }, Recognition { editor: 3, chain: [0, 1, 2, 3] }]
 }
 
-test "the chains have no loops, and together fit every supply and capacity" (seed: Int) {
-  given = random_roster(seed)
+test "the chains have no loops, and together fit every supply and capacity" (
+  shape: Shape,
+  seed: Int,
+) {
+  given = random_roster(shape, seed)
   var left = copy given.members
   for found in recognitions(settle(given, random_faults(seed))) {
     chain = found.chain

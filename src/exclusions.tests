@@ -1,4 +1,4 @@
-import ./helpers { most_recognizable, random_faults, random_roster, settle }
+import ./helpers { Shape, most_recognizable, random_faults, random_roster, settle }
 import ./roster_file
 
 test "names a full endorsement, a spent founder and the unconnected apart" {
@@ -26,8 +26,11 @@ test "names a full endorsement, a spent founder and the unconnected apart" {
   ]
 }
 
-test "each exclusion is explained once, by limits that really were reached" (seed: Int) {
-  given = random_roster(seed)
+test "each exclusion is explained once, by limits that really were reached" (
+  shape: Shape,
+  seed: Int,
+) {
+  given = random_roster(shape, seed)
   state = settle(given, random_faults(seed))
   found = explain(state)
   explained = found.bottlenecks.flat_map(group => group.excluded) + found.unconnected
@@ -41,8 +44,11 @@ test "each exclusion is explained once, by limits that really were reached" (see
   }
 }
 
-test "one more unit anywhere behind a bottleneck would recognize one more editor" (seed: Int) {
-  given = random_roster(seed)
+test "one more unit anywhere behind a bottleneck would recognize one more editor" (
+  shape: Shape,
+  seed: Int,
+) {
+  given = random_roster(shape, seed)
   for group in explain(settle(given)).bottlenecks {
     for id in group.recognized + group.excluded {
       var helped = copy given
@@ -60,7 +66,7 @@ fn groups_of(state: Federation) -> List<List<AccountId>> {
     .sorted()
 }
 
-test "faults don't change the bottlenecks" (seed: Int) {
-  given = random_roster(seed)
+test "faults don't change the bottlenecks" (shape: Shape, seed: Int) {
+  given = random_roster(shape, seed)
   expect groups_of(settle(given, random_faults(seed))) == groups_of(settle(given))
 }

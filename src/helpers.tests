@@ -5,8 +5,17 @@ import ./federation { Federation }
 import ./roster { Roster }
 import ./simulation { Faults, Simulation }
 
+pub type Shape = tangled | long
+
+pub fn random_roster(shape: Shape, seed: Int) -> Roster {
+  match shape {
+    :tangled => tangled_roster(seed)
+    :long => long_roster(seed)
+  }
+}
+
 // Has up to 16 accounts, with any number of founders, and cycles and mutual endorsements.
-pub fn random_roster(seed: Int) -> Roster {
+fn tangled_roster(seed: Int) -> Roster {
   var rng = random.stream(seed, 0), made = Roster.new()
   count = rng.between(1, 16)
   for number in 0..count {
@@ -20,6 +29,35 @@ pub fn random_roster(seed: Int) -> Roster {
   }
 
   made
+}
+
+// Has up to 48 accounts in a line, with a few shortcuts and ways back, so routes are nearly as long
+// as they can be. The supply is close to what's needed or else huge, and so are the capacities.
+fn long_roster(seed: Int) -> Roster {
+  var rng = random.stream(seed, 2), made = Roster.new()
+  count = rng.between(2, 48)
+  var line = List.filled_by(count, number => made.add("u{number}", "c{rng.below(6)}"))
+  rng.shuffle(edit line)
+
+  made.make_founder(line[0], near_or_huge(edit rng, count - 1))
+  for _ in 0..rng.below(3) {
+    made.make_founder(line[rng.between(1, count - 1)], rng.between(1, 3))
+  }
+
+  for at in 1..count {
+    made.endorse(line[at - 1], line[at], near_or_huge(edit rng, count - at))
+    other = (at + rng.between(-4, 4)).clamp(0, count - 1)
+    if other != at and rng.below(4) == 0 {
+      made.endorse(line[at], line[other], near_or_huge(edit rng, 1))
+    }
+  }
+
+  made
+}
+
+fn near_or_huge(edit rng: random.Rng, needed: Int) -> Size {
+  if rng.below(4) == 0 { return (1 << 56) - 8 }  // This leaves room for the other founders.
+  max(needed + rng.between(-2, 2), 1)
 }
 
 pub fn random_faults(seed: Int) -> Faults {
@@ -39,16 +77,17 @@ pub fn settle(take roster: Roster, faults: Faults = Faults {}) -> Federation {
   run.state
 }
 
-// The most editors that any routing could recognize, by the graph library's maximum flow.
+// The most editors that any routing could recognize, by the graph library's maximum flow. That
+// takes 32-bit capacities, which are enough, since a routing needs at most a unit for each account.
 pub fn most_recognizable(roster: Roster) -> Int {
   (source, sink) = (roster.members.size, roster.members.size + 1)
   var edges = List<(Int, Int)>(), capacities = List<u32>()
   for id, member in roster.members {
     edges.push(if member.supply > 0 { (source, id) } else { (id, sink) })
-    capacities.push(u32(max(member.supply, 1)))
+    capacities.push(u32(member.supply.clamp(1, roster.members.size)))
     for to, capacity in member.endorses {
       edges.push((id, to))
-      capacities.push(u32(capacity))
+      capacities.push(u32(min(capacity, roster.members.size)))
     }
   }
 

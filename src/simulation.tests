@@ -1,12 +1,15 @@
-import ./helpers { most_recognizable, random_faults, random_roster, settle }
+import ./helpers { Shape, most_recognizable, random_faults, random_roster, settle }
 import ./roster_file
 
 fn recognized_count(state: Federation) -> Int {
   state.accounts.count(holder => holder.is_recognized())
 }
 
-test "as many editors are recognized as any routing allows, whatever fails" (seed: Int) {
-  given = random_roster(seed)
+test "as many editors are recognized as any routing allows, whatever fails" (
+  shape: Shape,
+  seed: Int,
+) {
+  given = random_roster(shape, seed)
   state = settle(given, random_faults(seed))
   expect recognized_count(state) == most_recognizable(given)
 
@@ -25,6 +28,17 @@ test "a unit is rerouted to make way for one that has no other route" {
     """)
   state = settle(given, random_faults(each(0..20)))
   expect [state.carried(0, 2), state.carried(0, 3), state.carried(1, 2)] == [0, 1, 1]
+}
+
+test "the longest possible route is found" {
+  (length, spare) = (each(1..=12), each(0, 1, 100))
+  var text = "founder u0@c0 {length + spare}\n"
+  for at in 1..=length {
+    text += "endorse u{at - 1}@c{(at - 1) % 3} u{at}@c{at % 3} 1000\n"
+  }
+
+  state = settle(roster_file.parse(text), random_faults(length))
+  expect recognized_count(state) == length and state.accounts[0].ledger.held == spare
 }
 
 fn ring(units: Int) -> Roster {

@@ -1,0 +1,54 @@
+import ./helpers { Shape, most_recognizable, random_faults, random_roster }
+import ./roster_file
+
+fn printed_outcome(take given: Roster, seed: Int) -> Text {
+  var run = Simulation.new(given, random_faults(seed))
+  run.run((_, _) => {})
+  outcome(run)
+}
+
+// The numbers in the first line that begins with `start`.
+fn numbers_in(text: Str, start: Str) -> List<Int> {
+  line = text.lines().first_where(one => one.starts_with(start)) else panic("no such line")
+  line.replace(",", "").words().filter_map(word => word.to_int())
+}
+
+test "the printed units add up, and agree with the printed chains" (shape: Shape, seed: Int) {
+  given = random_roster(shape, seed)
+  text = printed_outcome(given, seed)
+  (supplied, best) = (given.members.sum(member => member.supply), most_recognizable(given))
+  expect numbers_in(text, "Units:") == [supplied, best, supplied - best]
+  expect numbers_in(text, "Recognized") == [best, given.members.count(member => member.supply == 0)]
+
+  (first_section, _) = text.cut_text("\n\n")
+  expect first_section.lines().size == 1 + best
+}
+
+test "each kind of event has its line in the trace" {
+  given = roster_file.parse("editor ada@en\neditor bob@de")
+  events: List<Event> = [
+    :posted(0, 1, :push(3)),
+    :posted(1, 0, :give_back(2)),
+    :posted(1, 0, :refuse(1)),
+    :posted(1, 0, :confirm),
+    :posted(0, 1, :repeat),
+    :lost(0, 1),
+    :duplicated(1, 0),
+    :recognized(1),
+    :crashed("de"),
+    :restarted("de"),
+  ]
+  expect events.map(event => trace_line(given, 7, event)).join("") == """
+    round 7: ada@en pushes 3 to bob@de
+    round 7: bob@de returns 2 to ada@en
+    round 7: bob@de refuses 1 from ada@en
+    round 7: bob@de confirms to ada@en
+    round 7: ada@en repeats itself to bob@de
+    round 7: a message is lost: ada@en -> bob@de
+    round 7: a message is duplicated: bob@de -> ada@en
+    round 7: bob@de is recognized
+    round 7: node de crashes
+    round 7: node de restarts
+
+    """
+}
