@@ -26,6 +26,11 @@ Command is cli.Cli
 RunOptions is cli.Cli
 
 fn run(file: cli.FileOrDash, options: RunOptions) {
+  // The outcome is that of the roster that was read.
+  claim before report.outcome(finished) {
+    last roster_file.parse returned parsed and identical(finished.state.roster, parsed)
+  }
+
   given = roster_file.parse(io.reader_or_stdin(file.path()).read_all())
   RunOptions { seed, loss, duplicates, delay, restarts, .. } = options
   var network = Simulation.new(given, Faults { seed, loss, duplicates, delay, restarts })

@@ -34,8 +34,12 @@ pub type Simulation {
   crashes_left: Size,
   down: List<Size> = [],  // The positions of the nodes that have crashed and not yet restarted.
 }
+  // No step, and no whole run, changes the roster or undoes a recognition.
+  claim every method { @state.follows(old @state) }
 
 pub fn Simulation.new(take roster: Roster, faults: Faults) -> Simulation {
+  claim identical(result.state.roster, old roster)
+
   var nodes = List<Node>(), hosts = List.filled(roster.members.size, Size(0))
   for community, accounts in roster.ids().group_by(id => roster.members[id].community) {
     for id in accounts { hosts[id] = nodes.size }
