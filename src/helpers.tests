@@ -74,7 +74,7 @@ pub fn random_faults(seed: Int) -> Faults {
 pub fn settle(take roster: Roster, faults: Faults = Faults {}) -> Federation {
   var run = Simulation.new(roster, faults)
   run.run((_, _) => {})
-  run.state
+  run.state()
 }
 
 // The most editors that any routing could recognize, by the graph library's maximum flow. That

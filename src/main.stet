@@ -28,7 +28,7 @@ RunOptions is cli.Cli
 fn run(file: cli.FileOrDash, options: RunOptions) {
   // The outcome is that of the roster that was read.
   claim before report.outcome(finished) {
-    last roster_file.parse returned parsed and identical(finished.state.roster, parsed)
+    last roster_file.parse returned parsed and identical(finished.state().roster, parsed)
   }
 
   given = roster_file.parse(io.reader_or_stdin(file.path()).read_all())

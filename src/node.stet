@@ -2,8 +2,8 @@
 // answered.
 import ./account { Notice }
 import ./event { Event }
-import ./federation { Federation }
-import ./roster { AccountId }
+import ./gate { Gate }
+import ./roster { AccountId, Roster }
 
 pub type Node {
   pub readonly community: Text,
@@ -13,17 +13,29 @@ pub type Node {
   // waited through a reminder. A crash wipes them.
   timers: Map<(AccountId, AccountId), Bool> = Map(),
 }
+  claim every link, _ in @timers { @accounts.has(link.0) }
+  claim every method { @community == old @community and @accounts == old @accounts }
 
 pub fn Node.new(community: Str, take accounts: List<AccountId>) -> Node {
   Node { community, accounts }
 }
 
+// True if its accounts are just those that the roster puts in its community.
+pub spec fn Node.serves(self, roster: Roster) -> Bool {
+  (every id in @accounts {
+    id < roster.members.size and roster.members[id].community == @community
+  }) and every id, member in roster.members { member.community != @community or @accounts.has(id) }
+}
+
 pub fn Node.is_idle(self) -> Bool { @is_up and @timers.is_empty() }
 
-pub fn Node.start(edit self, edit state: Federation, edit events: List<Event>) {
+pub fn Node.start(edit self, edit gate: Gate, edit events: List<Event>) {
+  proved require @serves(gate.whole().roster)
+  claim gate.only_used_by(@community, old gate)
+
   @is_up = true
   for id in copy @accounts {
-    for notice in state.start(id) { @post(edit state, id, notice, edit events) }
+    for notice in gate.start(@community, id) { @post(edit gate, id, notice, edit events) }
   }
 }
 
@@ -33,22 +45,30 @@ pub fn Node.crash(edit self) {
 }
 
 // Handles the statement that's in flight at this position.
-pub fn Node.receive(edit self, edit state: Federation, at: Size, edit events: List<Event>) {
+pub fn Node.receive(edit self, edit gate: Gate, at: Size, edit events: List<Event>) {
   require @is_up
+  proved require @serves(gate.whole().roster), gate.has_statement_for(@community, at)
+  claim gate.only_used_by(@community, old gate)
 
-  id = state.in_flight[at].to
-  was_recognized = state.accounts[id].is_recognized()
-  notices = state.deliver(at)
-  if state.accounts[id].is_recognized() and not was_recognized { events.push(:recognized(id)) }
-  for notice in notices { @post(edit state, id, notice, edit events) }
+  id = gate.recipient(@community, at)
+  was_recognized = gate.account(@community, id).is_recognized()
+  notices = gate.deliver(@community, at)
+  if gate.account(@community, id).is_recognized() and not was_recognized {
+    events.push(:recognized(id))
+  }
+
+  for notice in notices { @post(edit gate, id, notice, edit events) }
 }
 
 // Called at intervals. Repeats each statement that has gone unanswered for a whole one.
-pub fn Node.remind(edit self, edit state: Federation, edit events: List<Event>) {
-  @timers.retain(((from, to), _) => state.accounts[from].awaits(to))
-  for (from, to), is_overdue in copy @timers {
+pub fn Node.remind(edit self, edit gate: Gate, edit events: List<Event>) {
+  proved require @serves(gate.whole().roster)
+  claim gate.only_used_by(@community, old gate)
+
+  for (from, to), is_overdue in replace(edit @timers, Map()) {
+    if not gate.account(@community, from).awaits(to) { continue }
     if is_overdue {
-      @post(edit state, from, Notice { to, action: :repeat }, edit events)
+      @post(edit gate, from, Notice { to, action: :repeat }, edit events)
     }
 
     @timers[(from, to)] = true
@@ -57,12 +77,15 @@ pub fn Node.remind(edit self, edit state: Federation, edit events: List<Event>) 
 
 fn Node.post(
   edit self,
-  edit state: Federation,
+  edit gate: Gate,
   from: AccountId,
   notice: Notice,
   edit events: List<Event>,
 ) {
-  state.post(from, notice.to, notice.action)
+  proved require @accounts.has(from), gate.admits(@community, from)
+  claim gate.only_used_by(@community, old gate)
+
+  gate.post(@community, from, notice)
   if notice.action.wants_reply() { @timers[(from, notice.to)] = false }
   events.push(:posted(from, notice.to, notice.action))
 }

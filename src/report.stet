@@ -8,7 +8,7 @@ import ./simulation { Simulation }
 
 // Describes a run that has finished.
 pub fn outcome(run: Simulation) -> Text {
-  state = run.state
+  state = run.state()
   left_out = exclusions.explain(state)
   var sections: List<Text> = [recognized(state)]
   sections += left_out.bottlenecks.map(group => bottleneck(state.roster, group))

@@ -3,6 +3,7 @@
 import random
 import ./event { Event, Totals }
 import ./federation { Federation }
+import ./gate { Gate }
 import ./node { Node }
 import ./roster { Roster }
 
@@ -24,30 +25,56 @@ const mean_rounds_down = 10
 const trips_before_reminder = 4
 
 pub type Simulation {
-  pub readonly state: Federation,
   pub readonly nodes: List<Node>,
   pub readonly round: Int = 0,
   pub readonly totals: Totals = Totals {},
+  gate: Gate,
   hosts: List<Size>,  // For each account, the position of its node.
   faults: Faults,
   rng: random.Rng,
   crashes_left: Size,
   down: List<Size> = [],  // The positions of the nodes that have crashed and not yet restarted.
 }
+  // Each community has one node, which is given the statements for its accounts.
+  claim every node in @nodes { node.serves(@gate.whole().roster) }
+  claim @nodes.all_distinct(node => node.community)
+  claim @hosts.size == @gate.whole().accounts.size
+  claim every id, host in @hosts {
+    host < @nodes.size and @gate.admits(@nodes[host].community, id)
+  }
+
   // No step, and no whole run, changes the roster or undoes a recognition.
-  claim every method { @state.follows(old @state) }
+  claim every method { @state().follows((old self).state()) }
 
 pub fn Simulation.new(take roster: Roster, faults: Faults) -> Simulation {
-  claim identical(result.state.roster, old roster)
+  claim identical(result.state().roster, old roster)
 
   var nodes = List<Node>(), hosts = List.filled(roster.members.size, Size(0))
-  for community, accounts in roster.ids().group_by(id => roster.members[id].community) {
-    for id in accounts { hosts[id] = nodes.size }
+  communities = roster.ids().group_by(id => roster.members[id].community)
+  for community, accounts in communities {
+    invariant hosts.size == roster.members.size
+    invariant every node in nodes { node.serves(roster) and not _rest.has(node.community) }
+    invariant nodes.all_distinct(node => node.community)
+    invariant every id, member in roster.members {
+      _rest.has(member.community)
+        or (hosts[id] < nodes.size and nodes[hosts[id]].community == member.community)
+    }
+
+    spec before = hosts
+    for at, id in accounts {
+      invariant hosts.size == before.size
+      invariant every other, host in hosts {
+        host == if accounts[..at].has(other) { nodes.size } else { before[other] }
+      }
+
+      hosts[id] = nodes.size
+    }
+
     nodes.push(Node.new(community, accounts))
   }
 
   Simulation {
-    state: Federation.new(roster),
+    gate: Gate.new(Federation.new(roster)),
     nodes,
     hosts,
     faults,
@@ -55,6 +82,8 @@ pub fn Simulation.new(take roster: Roster, faults: Faults) -> Simulation {
     crashes_left: faults.restarts,
   }
 }
+
+pub fn Simulation.state(self) -> read Federation { @gate.whole() }
 
 // Runs until nothing more can happen, and passes on each event with its round.
 pub fn Simulation.run<E>(edit self, watch: fn(Int, Event) fails E) {
@@ -64,7 +93,7 @@ pub fn Simulation.run<E>(edit self, watch: fn(Int, Event) fails E) {
 }
 
 fn Simulation.is_finished(self) -> Bool {
-  @state.in_flight.is_empty() and not @can_crash() and @nodes.all(node => node.is_idle())
+  @state().in_flight.is_empty() and not @can_crash() and @nodes.all(node => node.is_idle())
 }
 
 fn Simulation.can_crash(self) -> Bool { @crashes_left > 0 and not @nodes.is_empty() }
@@ -73,17 +102,17 @@ fn Simulation.run_round(edit self) -> List<Event> {
   var events = List<Event>()
   @round += 1
   if @round == 1 {
-    for edit node in @nodes { node.start(edit @state, edit events) }
+    for edit node in @nodes { node.start(edit @gate, edit events) }
   } else {
     @restart_some_nodes(edit events)
     @maybe_crash_a_node(edit events)
 
     // Going backward skips this round's new statements, even those that a discard moves.
-    for at in reverse 0..@state.in_flight.size { @carry(at, edit events) }
+    for at in reverse 0..@state().in_flight.size { @carry(at, edit events) }
   }
 
   if @round % (trips_before_reminder * @faults.delay) == 0 {
-    for edit node in @nodes { node.remind(edit @state, edit events) }
+    for edit node in @nodes { node.remind(edit @gate, edit events) }
   }
 
   for event in events { @totals.add(event) }
@@ -104,7 +133,7 @@ fn Simulation.restart_some_nodes(edit self, edit events: List<Event>) {
   for at in replace(edit @down, []) {
     if @one_in(mean_rounds_down) {
       events.push(:restarted(@nodes[at].community))
-      @nodes[at].start(edit @state, edit events)
+      @nodes[at].start(edit @gate, edit events)
     } else {
       @down.push(at)
     }
@@ -114,22 +143,22 @@ fn Simulation.restart_some_nodes(edit self, edit events: List<Event>) {
 // Decides what becomes of one statement in this round. One between two accounts of the same node
 // doesn't cross the network, and only a crash can lose it.
 fn Simulation.carry(edit self, at: Size, edit events: List<Event>) {
-  statement = @state.in_flight[at]
+  statement = @state().in_flight[at]
   host = @hosts[statement.to]
   is_remote = host != @hosts[statement.from]
   if is_remote and not @one_in(@faults.delay) { return }
 
   if not @nodes[host].is_up or (is_remote and @happens(@faults.loss)) {
     events.push(:lost(statement.from, statement.to))
-    @state.discard(at)
+    @gate.whole().discard(at)
     return
   }
 
-  @nodes[host].receive(edit @state, at, edit events)
+  @nodes[host].receive(edit @gate, at, edit events)
   if is_remote and @happens(@faults.duplicates) {
     events.push(:duplicated(statement.from, statement.to))
   } else {
-    @state.discard(at)
+    @gate.whole().discard(at)
   }
 }
 

@@ -87,6 +87,6 @@ test "duplicates don't set off a storm of confirmations" {
   var run = Simulation.new(roster_file.parse(storm), faults)
   while not run.is_finished() {
     _ = run.run_round()
-    expect run.state.in_flight.size < 1000
+    expect run.state().in_flight.size < 1000
   }
 }
