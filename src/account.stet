@@ -33,6 +33,11 @@ pub fn Action.wants_reply(self) -> Bool { self is not :confirm }
 // Says that a neighbor is owed a statement, and why.
 pub data Notice { to: AccountId, action: Action }
 
+// True if one of the notices tells the neighbor its total, and asks for an answer.
+pub spec fn asks(notices: [Notice], peer: AccountId) -> Bool {
+  any notice in notices { notice.to == peer and notice.action.wants_reply() }
+}
+
 // The most that a neighbor has reported. Both only grow, so an old value is a safe underestimate.
 data Heard { height: Size = 0, received: Size = 0 }
 
@@ -63,6 +68,12 @@ pub fn Account.new(roster: Roster, id: AccountId, ceiling: Size) -> Account {
 }
 
 pub fn Account.is_recognized(self) -> Bool { @ledger.supply == 0 and @ledger.held > 0 }
+
+// How many units the neighbor has said that it received.
+pub spec fn Account.confirmed(self, peer: AccountId) -> Size { @heard(peer).received }
+
+// True if it has nothing that it should pass on.
+pub spec fn Account.is_at_rest(self) -> Bool { @spare_units() == 0 }
 
 // True until the neighbor is known to have every unit that was sent to it.
 pub fn Account.awaits(self, peer: AccountId) -> Bool {
@@ -98,6 +109,10 @@ pub spec fn Account.only_sent_since(self, earlier: Account) -> Bool {
 // Starts from what's saved, the first time or after a crash.
 pub fn Account.start(edit self) -> List<Notice> {
   claim @only_sent_since(old self)
+  claim @is_at_rest()
+  claim every peer in 0..@ledger.account_count {
+    @confirmed(peer) == 0 and (not @awaits(peer) or asks(result, peer))
+  }
 
   @memory = Memory {}
   unconfirmed = @ledger.links.keys().filter(peer => @awaits(peer))
@@ -114,6 +129,19 @@ pub fn Account.receive(edit self, statement: Statement) -> List<Notice> {
       (old @ledger).link(peer).received,
       if peer == statement.from { statement.sent } else { 0 },
     )
+  }
+
+  claim @is_at_rest()
+  claim every peer in 0..@ledger.account_count {
+    @confirmed(peer) == max(
+      (old self).confirmed(peer),
+      if peer == statement.from { statement.received } else { 0 },
+    )
+  }
+
+  // It never sends units without a notice.
+  claim every peer in 0..@ledger.account_count {
+    @ledger.link(peer).sent == (old @ledger).link(peer).sent or asks(result, peer)
   }
 
   sender = statement.from
@@ -159,6 +187,11 @@ fn Account.is_downhill(self, peer: AccountId) -> Bool {
 // Shares the units out evenly, so that one neighbor's friends don't get ahead of other neighbors.
 fn Account.pass_on_spare_units(edit self) -> List<Notice> {
   claim @only_sent_since(old self)
+  claim @is_at_rest()
+  claim identical(@memory.heard, old @memory.heard)
+  claim every peer in 0..@ledger.account_count {
+    @ledger.link(peer).sent == (old @ledger).link(peer).sent or asks(result, peer)
+  }
 
   var notices = List<Notice>()
   while @spare_units() > 0 {
@@ -178,6 +211,10 @@ fn Account.pass_on_spare_units(edit self) -> List<Notice> {
 fn Account.send_share(edit self, to: AccountId, share_count: Size) -> Notice {
   require share_count > 0
   claim @only_sent_since(old self)
+  claim result.to == to and result.action.wants_reply()
+  claim every peer in 0..@ledger.account_count {
+    peer == to or @ledger.link(peer) == (old @ledger).link(peer)
+  }
 
   link = @ledger.link(to)
   units = min(@spare_units().ceil_div(share_count), link.room())

@@ -19,11 +19,19 @@ pub type Federation {
     }
   }
 
-  // A statement may be out of date, but it never overstates what was sent.
+  // Nobody takes a unit to have arrived before it has.
+  claim every from in 0..@accounts.size {
+    every to in 0..@accounts.size {
+      @accounts[from].confirmed(to) <= @accounts[to].ledger.link(from).received
+    }
+  }
+
+  // A statement may be out of date, but it never overstates what was sent or received.
   claim every statement in @in_flight {
     statement.from < @accounts.size
       and statement.to < @accounts.size
       and statement.sent <= @accounts[statement.from].ledger.link(statement.to).sent
+      and statement.received <= @accounts[statement.from].ledger.link(statement.to).received
   }
 
 // True if the account has the supply and the endorsements that the roster gives it.
@@ -45,7 +53,9 @@ pub fn Federation.new(take roster: Roster) -> Federation {
   for id in 0..roster.members.size {
     invariant accounts.size == id
     invariant every made in 0..id {
-      every peer in 0..roster.members.size { accounts[made].ledger.link(peer).received == 0 }
+      every peer in 0..roster.members.size {
+        accounts[made].ledger.link(peer).received == 0 and accounts[made].confirmed(peer) == 0
+      }
     }
 
     accounts.push(Account.new(roster, id, ceiling))
@@ -58,6 +68,14 @@ pub fn Federation.new(take roster: Roster) -> Federation {
 pub spec fn Federation.follows(self, earlier: Federation) -> Bool {
   identical(@roster, earlier.roster) and every id in 0..@accounts.size {
     @accounts[id].is_recognized() or not earlier.accounts[id].is_recognized()
+  }
+}
+
+// True if every unit has arrived, and nobody has one to pass on.
+pub spec fn Federation.is_settled(self) -> Bool {
+  every from in 0..@accounts.size {
+    @accounts[from].is_at_rest()
+      and every to in 0..@accounts.size { @link(from, to).sent == @link(to, from).received }
   }
 }
 

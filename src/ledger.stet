@@ -78,6 +78,7 @@ pub fn Ledger.send(edit self, to: AccountId, units: Size) {
   claim @held == old @held - units
   claim @link(to).sent == (old self).link(to).sent + units
   claim every peer in 0..@account_count { @link(peer).received == (old self).link(peer).received }
+  claim every peer in 0..@account_count { peer == to or @link(peer) == (old self).link(peer) }
 
   link = @link(to)
   put_link(edit @links, @account_count, to, Link { ..link, sent: link.sent + units })

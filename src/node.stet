@@ -1,6 +1,6 @@
 // A community's server. It acts for its own accounts, and repeats their statements until they're
 // answered.
-import ./account { Notice }
+import ./account { Account, Notice }
 import ./event { Event }
 import ./gate { Gate }
 import ./roster { AccountId, Roster }
@@ -27,15 +27,35 @@ pub spec fn Node.serves(self, roster: Roster) -> Bool {
   }) and every id, member in roster.members { member.community != @community or @accounts.has(id) }
 }
 
+// True if, while it's up, its accounts have nothing to pass on, and it has a timer for every unit
+// that they've sent and that isn't confirmed. So none of those is forgotten.
+pub spec fn Node.is_caught_up(self, gate: Gate) -> Bool {
+  not @is_up or every id in 0..gate.whole().accounts.size {
+    not gate.admits(@community, id) or @tends(gate.whole().accounts[id])
+  }
+}
+
+// The same of one account.
+spec fn Node.tends(self, holder: Account) -> Bool {
+  holder.is_at_rest() and every peer in 0..holder.ledger.account_count {
+    not holder.awaits(peer) or @timers.has((holder.id, peer))
+  }
+}
+
 pub fn Node.is_idle(self) -> Bool { @is_up and @timers.is_empty() }
 
 pub fn Node.start(edit self, edit gate: Gate, edit events: List<Event>) {
   proved require @serves(gate.whole().roster)
   claim gate.only_used_by(@community, old gate)
+  claim @is_up and @is_caught_up(gate)
 
   @is_up = true
-  for id in copy @accounts {
-    for notice in gate.start(@community, id) { @post(edit gate, id, notice, edit events) }
+  for at, id in copy @accounts {
+    invariant gate.only_used_by(@community, old gate)
+    invariant every started in @accounts[..at] { @tends(gate.whole().accounts[started]) }
+
+    notices = gate.start(@community, id)
+    @post_all(edit gate, id, notices, edit events)
   }
 }
 
@@ -48,7 +68,9 @@ pub fn Node.crash(edit self) {
 pub fn Node.receive(edit self, edit gate: Gate, at: Size, edit events: List<Event>) {
   require @is_up
   proved require @serves(gate.whole().roster), gate.has_statement_for(@community, at)
+  proved require @is_caught_up(gate)
   claim gate.only_used_by(@community, old gate)
+  claim @is_caught_up(gate)
 
   id = gate.recipient(@community, at)
   was_recognized = gate.account(@community, id).is_recognized()
@@ -57,15 +79,24 @@ pub fn Node.receive(edit self, edit gate: Gate, at: Size, edit events: List<Even
     events.push(:recognized(id))
   }
 
-  for notice in notices { @post(edit gate, id, notice, edit events) }
+  @post_all(edit gate, id, notices, edit events)
 }
 
 // Called at intervals. Repeats each statement that has gone unanswered for a whole one.
 pub fn Node.remind(edit self, edit gate: Gate, edit events: List<Event>) {
   proved require @serves(gate.whole().roster)
+  proved require @is_caught_up(gate)
   claim gate.only_used_by(@community, old gate)
+  claim @is_caught_up(gate)
 
-  for (from, to), is_overdue in replace(edit @timers, Map()) {
+  timers = replace(edit @timers, Map())
+  for (from, to), is_overdue in timers {
+    invariant gate.only_used_by(@community, old gate) and @is_up == old @is_up
+    invariant identical(gate.whole().accounts, (old gate).whole().accounts)
+    invariant every link, _ in timers {
+      _rest.has(link) or @timers.has(link) or not gate.whole().accounts[link.0].awaits(link.1)
+    }
+
     if not gate.account(@community, from).awaits(to) { continue }
     if is_overdue {
       @post(edit gate, from, Notice { to, action: :repeat }, edit events)
@@ -73,6 +104,24 @@ pub fn Node.remind(edit self, edit gate: Gate, edit events: List<Event>) {
 
     @timers[(from, to)] = true
   }
+}
+
+fn Node.post_all(
+  edit self,
+  edit gate: Gate,
+  from: AccountId,
+  notices: [Notice],
+  edit events: List<Event>,
+) {
+  proved require @accounts.has(from), gate.admits(@community, from)
+  claim gate.only_used_by(@community, old gate) and @is_up == old @is_up
+  claim identical(gate.whole().accounts, (old gate).whole().accounts)
+  claim every link, _ in old @timers { @timers.has(link) }
+  claim every notice in notices {
+    not notice.action.wants_reply() or @timers.has((from, notice.to))
+  }
+
+  for notice in notices { @post(edit gate, from, notice, edit events) }
 }
 
 fn Node.post(

@@ -43,6 +43,8 @@ pub type Simulation {
     host < @nodes.size and @gate.admits(@nodes[host].community, id)
   }
 
+  claim every node in @nodes { node.is_caught_up(@gate) }
+
   // No step, and no whole run, changes the roster or undoes a recognition.
   claim every method { @state().follows((old self).state()) }
 
@@ -87,6 +89,9 @@ pub fn Simulation.state(self) -> read Federation { @gate.whole() }
 
 // Runs until nothing more can happen, and passes on each event with its round.
 pub fn Simulation.run<E>(edit self, watch: fn(Int, Event) fails E) {
+  // No unit is stranded on its way, or left with an account that should have passed it on.
+  claim if succeeds { @state().is_settled() }
+
   while not @is_finished() {
     for event in @run_round() { watch(@round, event) }
   }
