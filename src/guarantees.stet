@@ -16,6 +16,22 @@ pub proof fn units_are_conserved(state: Federation) {
   transfers_cancel_out(state, all)
 }
 
+// Once the nodes have settled, each recognized editor has one unit, and the founders have the rest.
+pub proof fn settled_units_add_up(state: Federation) {
+  require state.is_settled()
+  claim every holder in state.accounts { holder.ledger.held <= max(holder.ledger.supply, 1) }
+  claim state.accounts.sum(holder => holder.ledger.held)
+    == state.roster.members.sum(member => member.supply)
+
+  units_are_conserved(state)
+  prove every from in everyone(state) { in_transit_from(state, from, everyone(state)) == 0 }
+  prove in_transit_among(state, everyone(state)) == 0
+  prove state.accounts.sum(holder => holder.ledger.held)
+    == everyone(state).sum(id => held(state, id))
+  prove state.roster.members.sum(member => member.supply)
+    == everyone(state).sum(id => supply(state, id))
+}
+
 // A group without a founder has no more recognized editors than its incoming endorsements can
 // carry.
 pub proof fn reach_is_limited(state: Federation, group: Set<Int>) {

@@ -3,11 +3,14 @@ import ./chains
 import ./event { Event }
 import ./exclusions { Bottleneck }
 import ./federation { Federation }
+import ./guarantees
 import ./roster { AccountId, Roster }
 import ./simulation { Simulation }
 
 // Describes a run that has finished.
 pub fn outcome(run: Simulation) -> Text {
+  proved require run.state().is_settled()
+
   state = run.state()
   left_out = exclusions.explain(state)
   var sections: List<Text> = [recognized(state)]
@@ -16,7 +19,7 @@ pub fn outcome(run: Simulation) -> Text {
     sections.push(unconnected(state.roster, left_out.unconnected))
   }
 
-  sections.push(units(state) + network(run))
+  sections.push(units(count_units(state)) + network(run))
   sections.join("\n")
 }
 
@@ -76,12 +79,29 @@ fn unconnected(roster: Roster, ids: [AccountId]) -> Text {
   section("Excluded, with no chain of endorsements from a founder", addresses(roster, ids))
 }
 
-fn units(state: Federation) -> Text {
-  used = state.accounts.sum(holder => if holder.is_recognized() { holder.ledger.held } else { 0 })
-  unused =
-    state.accounts.sum(holder => if holder.ledger.supply > 0 { holder.ledger.held } else { 0 })
-  "Units: {state.roster.total_supply().with_commas()} supplied, {used.with_commas()} used, "
-    + "{unused.with_commas()} left with founders\n"
+data Units { supplied: Int, used: Int, unused: Int }
+
+fn count_units(state: Federation) -> Units {
+  proved require state.is_settled()
+  claim result.supplied == state.roster.members.sum(member => member.supply)
+  claim result.used == state.accounts.count(holder => holder.is_recognized())
+  claim result.used + result.unused == result.supplied
+
+  proof guarantees.settled_units_add_up(state)
+  Units {
+    supplied: state.roster.total_supply(),
+    used: state.accounts.sum(holder => if holder.is_recognized() { holder.ledger.held } else { 0 }),
+    unused: state.accounts.sum(holder => if holder.ledger.supply > 0 {
+      holder.ledger.held
+    } else {
+      0
+    }),
+  }
+}
+
+fn units(tally: Units) -> Text {
+  "Units: {tally.supplied.with_commas()} supplied, {tally.used.with_commas()} used, "
+    + "{tally.unused.with_commas()} left with founders\n"
 }
 
 fn network(run: Simulation) -> Text {
