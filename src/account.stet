@@ -51,16 +51,30 @@ data Memory {
 pub type Account {
   pub readonly id: AccountId,
   pub readonly ledger: Ledger,
-  ceiling: Size,
-  height: Size = 0,
+  pub readonly ceiling: Size,
+  pub readonly height: Size = 0,
   memory: Memory = Memory {},
 }
+  // An editor who still needs a unit is at the bottom.
+  claim @ledger.supply > 0 or @ledger.held > 0 or @height == 0
 
 // A height that no account reaches while it has a route to an editor in need. The shortest route
 // passes only founders and recognized editors, so a crowd of fakes can't raise this past the
 // supply.
 pub fn ceiling(roster: Roster) -> Size {
+  claim is_high_enough(roster, result)
+
   min(roster.members.size, roster.founder_count() + roster.total_supply())
+}
+
+// What the proofs in routes.stet need of the ceiling.
+pub spec fn is_high_enough(roster: Roster, height: Int) -> Bool {
+  opaque
+
+  height >= roster.members.size
+    or height
+      >= roster.members.count(member => member.supply > 0)
+        + roster.members.sum(member => member.supply)
 }
 
 pub fn Account.new(roster: Roster, id: AccountId, ceiling: Size) -> Account {
@@ -71,6 +85,9 @@ pub fn Account.is_recognized(self) -> Bool { @ledger.supply == 0 and @ledger.hel
 
 // How many units the neighbor has said that it received.
 pub spec fn Account.confirmed(self, peer: AccountId) -> Size { @heard(peer).received }
+
+// How high the neighbor has said that it is.
+pub spec fn Account.heard_height(self, peer: AccountId) -> Size { @heard(peer).height }
 
 // True if it has nothing that it should pass on.
 pub spec fn Account.is_at_rest(self) -> Bool { @spare_units() == 0 }
@@ -92,9 +109,11 @@ pub fn Account.statement(self, to: AccountId, action: Action) -> Statement {
   }
 }
 
-// True if it's the same account, and has undone neither a transfer nor its recognition.
+// True if it's the same account, and has undone no transfer, no rise and no recognition.
 pub spec fn Account.follows(self, earlier: Account) -> Bool {
   @id == earlier.id
+    and @ceiling == earlier.ceiling
+    and @height >= earlier.height
     and @ledger.follows(earlier.ledger)
     and (@is_recognized() or not earlier.is_recognized())
 }
@@ -106,12 +125,22 @@ pub spec fn Account.only_sent_since(self, earlier: Account) -> Bool {
   }
 }
 
+// True if it has only risen, or gained room to send, where that leaves it at most one step above
+// what it has heard of the neighbor.
+pub spec fn Account.kept_step_since(self, earlier: Account) -> Bool {
+  every peer in 0..@ledger.account_count {
+    @ledger.link(peer).room() <= 0
+      or @height <= @heard_height(peer) + 1
+      or (@height == earlier.height and earlier.ledger.link(peer).room() > 0)
+  }
+}
+
 // Starts from what's saved, the first time or after a crash.
 pub fn Account.start(edit self) -> List<Notice> {
-  claim @only_sent_since(old self)
+  claim @only_sent_since(old self), @kept_step_since(old self)
   claim @is_at_rest()
   claim every peer in 0..@ledger.account_count {
-    @confirmed(peer) == 0 and (not @awaits(peer) or asks(result, peer))
+    @confirmed(peer) == 0 and @heard_height(peer) == 0 and (not @awaits(peer) or asks(result, peer))
   }
 
   @memory = Memory {}
@@ -121,7 +150,8 @@ pub fn Account.start(edit self) -> List<Notice> {
 
 pub fn Account.receive(edit self, statement: Statement) -> List<Notice> {
   require statement.to == @id, statement.from < @ledger.account_count
-  claim @follows(old self)
+  claim @follows(old self), @kept_step_since(old self)
+  claim @is_at_rest()
 
   // It takes in all that the statement says was sent, and nothing else.
   claim every peer in 0..@ledger.account_count {
@@ -131,7 +161,14 @@ pub fn Account.receive(edit self, statement: Statement) -> List<Notice> {
     )
   }
 
-  claim @is_at_rest()
+  // It believes no more of its neighbors than they have said.
+  claim every peer in 0..@ledger.account_count {
+    @heard_height(peer) == max(
+      (old self).heard_height(peer),
+      if peer == statement.from { statement.height } else { 0 },
+    )
+  }
+
   claim every peer in 0..@ledger.account_count {
     @confirmed(peer) == max(
       (old self).confirmed(peer),
@@ -186,7 +223,7 @@ fn Account.is_downhill(self, peer: AccountId) -> Bool {
 
 // Shares the units out evenly, so that one neighbor's friends don't get ahead of other neighbors.
 fn Account.pass_on_spare_units(edit self) -> List<Notice> {
-  claim @only_sent_since(old self)
+  claim @only_sent_since(old self), @kept_step_since(old self)
   claim @is_at_rest()
   claim identical(@memory.heard, old @memory.heard)
   claim every peer in 0..@ledger.account_count {
@@ -195,6 +232,12 @@ fn Account.pass_on_spare_units(edit self) -> List<Notice> {
 
   var notices = List<Notice>()
   while @spare_units() > 0 {
+    invariant @only_sent_since(old self), @kept_step_since(old self)
+    invariant identical(@memory.heard, old @memory.heard)
+    invariant every peer in 0..@ledger.account_count {
+      @ledger.link(peer).sent == (old @ledger).link(peer).sent or asks(notices, peer)
+    }
+
     peer = @memory.downhill.pop_front() else {
       @rise()
       continue
@@ -211,6 +254,7 @@ fn Account.pass_on_spare_units(edit self) -> List<Notice> {
 fn Account.send_share(edit self, to: AccountId, share_count: Size) -> Notice {
   require share_count > 0
   claim @only_sent_since(old self)
+  claim @height == old @height
   claim result.to == to and result.action.wants_reply()
   claim every peer in 0..@ledger.account_count {
     peer == to or @ledger.link(peer) == (old @ledger).link(peer)
@@ -224,6 +268,9 @@ fn Account.send_share(edit self, to: AccountId, share_count: Size) -> Notice {
 
 // Rises to just above the lowest neighbor that there's room to send to.
 fn Account.rise(edit self) {
+  proved require not @is_at_rest()
+  claim @only_sent_since(old self), @kept_step_since(old self)
+
   open = @ledger.links.filter_map((peer, link) => if link.room() > 0 { peer } else { none })
   lowest = open.map(peer => @heard(peer).height).min()
   @height = max(@height, @height_above(lowest))

@@ -19,25 +19,36 @@ pub type Federation {
     }
   }
 
-  // Nobody takes a unit to have arrived before it has.
+  // Nobody takes a unit to have arrived before it has, or a neighbor to be higher than it is.
   claim every from in 0..@accounts.size {
     every to in 0..@accounts.size {
       @accounts[from].confirmed(to) <= @accounts[to].ledger.link(from).received
+        and @accounts[from].heard_height(to) <= @accounts[to].height
     }
   }
 
-  // A statement may be out of date, but it never overstates what was sent or received.
+  // No account is more than one step above a neighbor that it has room to send to.
+  claim every from in 0..@accounts.size {
+    every to in 0..@accounts.size {
+      @accounts[from].ledger.link(to).room() <= 0
+        or @accounts[from].height <= @accounts[to].height + 1
+    }
+  }
+
+  // A statement may be out of date, but it never overstates a total or a height.
   claim every statement in @in_flight {
     statement.from < @accounts.size
       and statement.to < @accounts.size
       and statement.sent <= @accounts[statement.from].ledger.link(statement.to).sent
       and statement.received <= @accounts[statement.from].ledger.link(statement.to).received
+      and statement.height <= @accounts[statement.from].height
   }
 
-// True if the account has the supply and the endorsements that the roster gives it.
+// True if the account has the supply, the endorsements and the ceiling that the roster gives it.
 spec fn has_terms_of(roster: Roster, id: AccountId, holder: Account) -> Bool {
   id < roster.members.size
     and holder.id == id
+    and account.is_high_enough(roster, holder.ceiling)
     and holder.ledger.account_count == roster.members.size
     and holder.ledger.supply == roster.members[id].supply
     and every peer in 0..roster.members.size {
@@ -54,7 +65,10 @@ pub fn Federation.new(take roster: Roster) -> Federation {
     invariant accounts.size == id
     invariant every made in 0..id {
       every peer in 0..roster.members.size {
-        accounts[made].ledger.link(peer).received == 0 and accounts[made].confirmed(peer) == 0
+        accounts[made].ledger.link(peer).received == 0
+          and accounts[made].confirmed(peer) == 0
+          and accounts[made].heard_height(peer) == 0
+          and accounts[made].height == 0
       }
     }
 
