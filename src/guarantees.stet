@@ -1,4 +1,7 @@
 // The spec's rules, proved of every state that a federation can be in.
+part routes
+
+import ./account
 import ./federation { Federation }
 
 // Every unit that the founders supplied is either held by an account or on its way to one.
@@ -23,9 +26,7 @@ pub proof fn settled_units_add_up(state: Federation) {
   claim state.accounts.sum(holder => holder.ledger.held)
     == state.roster.members.sum(member => member.supply)
 
-  units_are_conserved(state)
-  prove every from in everyone(state) { in_transit_from(state, from, everyone(state)) == 0 }
-  prove in_transit_among(state, everyone(state)) == 0
+  all_units_are_held(state)
   prove state.accounts.sum(holder => holder.ledger.held)
     == everyone(state).sum(id => held(state, id))
   prove state.roster.members.sum(member => member.supply)
@@ -144,6 +145,15 @@ spec fn carried_from(state: Federation, senders: [Int], to: Int) -> Int {
 }
 
 // The steps of their proofs.
+
+proof fn all_units_are_held(state: Federation) {
+  require state.is_settled()
+  claim everyone(state).sum(id => held(state, id)) == everyone(state).sum(id => supply(state, id))
+
+  units_are_conserved(state)
+  prove every from in everyone(state) { in_transit_from(state, from, everyone(state)) == 0 }
+  prove in_transit_among(state, everyone(state)) == 0
+}
 
 proof fn books_balance(state: Federation, id: Int) {
   require exists(state, id)

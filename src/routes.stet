@@ -1,0 +1,177 @@
+// Why the heights leave nobody out: once the nodes have settled, some height has no account. Every
+// spare unit is above it, every excluded editor is below it, and no route can step across it.
+part of guarantees
+
+// Once the nodes have settled, a founder's spare unit has no route to an excluded editor, whether
+// by endorsements that aren't full or by sending other units back.
+pub proof fn no_spare_unit_can_reach_the_excluded(state: Federation, route: [Int]) {
+  require state.is_settled(), route.size > 0, has_spare_unit(state, route[0])
+  require every at in 1..route.size { can_carry_more(state, route[at - 1], route[at]) }
+  claim not is_excluded(state, route[route.size - 1])
+
+  if is_excluded(state, route[route.size - 1]) {
+    gap_divides_spare_from_excluded(state, route[route.size - 1])
+    prove exists(state, route[0]) and everyone(state)[route[0]] == route[0]
+    stays_above_gap(state, route, route.size - 1)
+  }
+}
+
+spec fn has_spare_unit(state: Federation, id: Int) -> Bool {
+  supply(state, id) > 0 and held(state, id) > 0
+}
+
+spec fn is_excluded(state: Federation, id: Int) -> Bool {
+  exists(state, id) and supply(state, id) == 0 and not is_recognized(state, id)
+}
+
+spec fn can_carry_more(state: Federation, from: Int, to: Int) -> Bool {
+  carried(state, from, to) < capacity(state, from, to) or carried(state, to, from) > 0
+}
+
+// The steps of its proof.
+
+spec fn height(state: Federation, id: Int) -> Int {
+  if exists(state, id) { state.accounts[id].height } else { 0 }
+}
+
+spec fn is_occupied(state: Federation, level: Int) -> Bool {
+  any id in everyone(state) { height(state, id) == level }
+}
+
+// The lowest height that no account has.
+spec fn gap(state: Federation) -> Int {
+  opaque
+
+  claim result >= 0
+  claim every level in 0..result { is_occupied(state, level) }
+  claim result > state.accounts.size + 1 or not is_occupied(state, result)
+
+  limit = state.accounts.size + 2
+  range_list(0, limit).find_where(level => not is_occupied(state, level)) else limit
+}
+
+proof fn gap_divides_spare_from_excluded(state: Federation, excluded: Int) {
+  require state.is_settled(), is_excluded(state, excluded)
+  claim not is_occupied(state, gap(state))
+  claim every id in everyone(state) { not is_excluded(state, id) or height(state, id) < gap(state) }
+  claim every id in everyone(state) {
+    not has_spare_unit(state, id) or height(state, id) > gap(state)
+  }
+
+  levels_need_accounts(state, gap(state))
+  prove not is_occupied(state, gap(state))
+  prove height(state, excluded) == 0
+  prove every id in everyone(state) {
+    if has_spare_unit(state, id) { height(state, id) > gap(state) }
+  } by {
+    spare_units_wait_at_ceiling(state, id)
+    ceiling_is_above_gap(state, id, excluded)
+  }
+}
+
+proof fn stays_above_gap(state: Federation, route: [Int], at: Int) {
+  require state.is_settled(), not is_occupied(state, gap(state))
+  require 0 <= at < route.size, height(state, route[0]) > gap(state)
+  require every step in 1..route.size { can_carry_more(state, route[step - 1], route[step]) }
+  claim height(state, route[at]) > gap(state)
+  decreases at
+
+  if at > 0 {
+    stays_above_gap(state, route, at - 1)
+    no_step_crosses_gap(state, route[at - 1], route[at])
+  }
+}
+
+proof fn no_step_crosses_gap(state: Federation, from: Int, to: Int) {
+  require state.is_settled(), not is_occupied(state, gap(state))
+  require height(state, from) > gap(state), can_carry_more(state, from, to)
+  claim height(state, to) > gap(state)
+
+  prove exists(state, from) and exists(state, to)
+  prove state.link(from, to).room() > 0
+}
+
+// A founder below the ceiling keeps units only after giving out one for every account, which is
+// more than the editors can hold.
+proof fn spare_units_wait_at_ceiling(state: Federation, founder: Int) {
+  require state.is_settled(), has_spare_unit(state, founder)
+  claim state.accounts[founder].height >= state.accounts[founder].ceiling
+
+  spec all = everyone(state)
+  all_units_are_held(state)
+  sum_differs_at(
+    all,
+    founder,
+    id => held(state, id),
+    id => if id == founder { supply(state, id) + 1 } else { held(state, id) },
+  )
+  sum_le(
+    all,
+    id => if id == founder { supply(state, id) + 1 } else { held(state, id) },
+    id => supply(state, id) + 1,
+  )
+  prove all.sum(id => supply(state, id) + 1) == all.sum(id => supply(state, id)) + all.size
+}
+
+// There are too few accounts to fill every height up to the ceiling.
+proof fn ceiling_is_above_gap(state: Federation, founder: Int, excluded: Int) {
+  require state.is_settled(), has_spare_unit(state, founder), is_excluded(state, excluded)
+  require state.accounts[founder].height >= state.accounts[founder].ceiling
+  claim gap(state) <= height(state, founder)
+
+  if gap(state) > height(state, founder) {
+    levels_need_accounts(state, height(state, founder) + 1)
+    few_accounts_rise(state, founder, height(state, founder) + 1)
+    prove height(state, excluded) == 0
+    prove raised_count(state, height(state, founder) + 1) < state.accounts.size
+    prove account.is_high_enough(state.roster, state.accounts[founder].ceiling)
+  }
+}
+
+// How many accounts are above the bottom and below this height.
+spec fn raised_count(state: Federation, limit: Int) -> Int {
+  everyone(state).count(id => 0 < height(state, id) < limit)
+}
+
+proof fn levels_need_accounts(state: Federation, limit: Int) {
+  require limit >= 0, every level in 0..limit { is_occupied(state, level) }
+  claim raised_count(state, limit) >= limit - 1
+  decreases limit
+
+  if limit > 1 {
+    levels_need_accounts(state, limit - 1)
+    prove is_occupied(state, limit - 1)
+    prove everyone(state).count(id => height(state, id) == limit - 1) > 0
+  }
+}
+
+// Only founders and recognized editors rise, and a founder's spare unit recognizes nobody.
+proof fn few_accounts_rise(state: Federation, founder: Int, limit: Int) {
+  require state.is_settled(), has_spare_unit(state, founder)
+  claim raised_count(state, limit)
+    < state.roster.members.count(member => member.supply > 0)
+      + state.roster.members.sum(member => member.supply)
+
+  spec all = everyone(state)
+  all_units_are_held(state)
+  sum_less(
+    all,
+    founder,
+    id => Int(0 < height(state, id) < limit),
+    id => Int(supply(state, id) > 0) + held(state, id),
+  )
+  prove raised_count(state, limit)
+    < all.count(id => supply(state, id) > 0) + all.sum(id => held(state, id))
+  prove all.sum(id => supply(state, id)) == state.roster.members.sum(member => member.supply)
+  prove all.count(id => supply(state, id) > 0)
+    == state.roster.members.count(member => member.supply > 0)
+}
+
+proof fn sum_less(ids: [Int], at: Int, low: fn(Int) -> Int, high: fn(Int) -> Int) {
+  require 0 <= at < ids.size, low(ids[at]) < high(ids[at]), every id in ids { low(id) <= high(id) }
+  claim ids.sum(low) < ids.sum(high)
+
+  sum_without(ids, at, low)
+  sum_without(ids, at, high)
+  sum_le(ids.without(at), low, high)
+}
