@@ -1,5 +1,6 @@
 // Traces each recognized editor's unit back to the founder who supplied it.
 import ./federation { Federation }
+import ./guarantees
 import ./roster { AccountId, Roster }
 
 // `chain` begins with a founder, and ends with the editor.
@@ -13,19 +14,57 @@ pub spec fn is_unbroken(roster: Roster, chain: [AccountId], editor: AccountId) -
     and chain[chain.size - 1] == editor
 }
 
-// Each chain stands for one unit, so the chains fit the supplies and the capacities all at once.
+// True if a unit could go along each chain, all at once, within every supply and capacity.
+pub spec fn fit_together(roster: Roster, listed: [Recognition]) -> Bool {
+  every from in 0..roster.members.size {
+    starts_at(listed, from) <= roster.members[from].supply
+      and every to in 0..roster.members.size { uses(listed, from, to) <= roster.capacity(from, to) }
+  }
+}
+
+pub spec fn starts_at(listed: [Recognition], id: Int) -> Int {
+  listed.count(found => found.chain.size > 0 and found.chain[0] == id)
+}
+
+pub spec fn uses(listed: [Recognition], from: Int, to: Int) -> Int {
+  listed.sum(found => crossings(found.chain, from, to))
+}
+
+// How often the chain goes straight from one account to the other.
+pub spec fn crossings(chain: [AccountId], from: Int, to: Int) -> Int {
+  claim result >= 0
+
+  if chain.size < 2 { return 0 }
+  last = chain.size - 1
+  crossings(chain[..last], from, to) + Int(chain[last - 1] == from and chain[last] == to)
+}
+
+// Each chain stands for one unit.
 pub fn recognitions(state: Federation) -> List<Recognition> {
+  proved require state.is_settled()
   claim every id in 0..state.accounts.size {
     state.accounts[id].is_recognized() == any found in result { found.editor == id }
   }
 
   claim every found in result { is_unbroken(state.roster, found.chain, found.editor) }
+  claim result.size == state.accounts.count(holder => holder.is_recognized())
+  claim fit_together(state.roster, result)
 
   var tracer = Tracer.new(state), listed = List<Recognition>()
   for editor, holder in state.accounts {
     invariant every id in 0..state.accounts.size {
       (id < editor and state.accounts[id].is_recognized())
         == any found in listed { found.editor == id }
+    }
+
+    invariant listed.size == state.accounts[..editor].count(earlier => earlier.is_recognized())
+    invariant tracer.is_within(state)
+    invariant every from in 0..state.accounts.size {
+      tracer.untraced[from] + starts_at(listed, from)
+          == state.accounts[from].ledger.supply - state.accounts[from].ledger.held
+        and every to in 0..state.accounts.size {
+          tracer.traced_along(from, to) == uses(listed, from, to)
+        }
     }
 
     if not holder.is_recognized() { continue }
@@ -43,6 +82,29 @@ type Tracer {
   traced: Map<(AccountId, AccountId), Int> = Map(),  // How many chains use each endorsement.
 }
 
+spec fn Tracer.traced_along(self, from: Int, to: Int) -> Int {
+  if 0 <= from <= 1 << 56 and 0 <= to <= 1 << 56 { @traced.get((from, to)) else 0 } else { 0 }
+}
+
+// The units that an endorsement carries and no chain has used yet.
+spec fn Tracer.left(self, state: Federation, from: Int, to: Int) -> Int {
+  guarantees.carried(state, from, to) - @traced_along(from, to)
+}
+
+// True if the chains so far use no more than founders gave out and endorsements carried.
+spec fn Tracer.is_within(self, state: Federation) -> Bool {
+  @untraced.size == state.accounts.size and every from in 0..state.accounts.size {
+    (if state.roster.members[from].supply > 0 {
+      @untraced[from] >= 0
+    } else {
+      @untraced[from] <= 0
+    })
+      and every to in 0..state.accounts.size {
+        @traced_along(from, to) >= 0 and @left(state, from, to) >= 0
+      }
+  }
+}
+
 fn Tracer.new(state: Federation) -> Tracer {
   Tracer {
     suppliers: state.accounts.map(holder => {
@@ -53,20 +115,52 @@ fn Tracer.new(state: Federation) -> Tracer {
 }
 
 fn Tracer.use_up(edit self, chain: [AccountId]) {
+  proved require chain.size > 0, chain[0] < @untraced.size
+  claim @untraced == (old @untraced).with_item_at(chain[0], (old @untraced)[chain[0]] - 1)
+  claim every from: AccountId {
+    every to: AccountId {
+      @traced_along(from, to)
+        == min((old self).traced_along(from, to) + crossings(chain, from, to), Int.max_value())
+    }
+  }
+
   @untraced[chain[0]] -= 1
-  for at in 1..chain.size { @traced.increment((chain[at - 1], chain[at])) }
+  for at in 1..chain.size {
+    invariant every from: AccountId {
+      every to: AccountId {
+        @traced_along(from, to) == min(
+          (old self).traced_along(from, to) + crossings(chain[..at], from, to),
+          Int.max_value(),
+        )
+      }
+    }
+
+    @traced.increment((chain[at - 1], chain[at]))
+  }
 }
 
 // Searches backward from the editor, breadth first, along units that no chain has used yet.
 fn Tracer.shortest_chain(self, state: Federation, editor: AccountId) -> List<AccountId> {
+  proved require @is_within(state), editor < state.accounts.size
   claim is_unbroken(state.roster, result, editor)
+  claim @untraced[result[0]] > 0
+  claim every from in 0..state.accounts.size {
+    every to in 0..state.accounts.size { crossings(result, from, to) <= @left(state, from, to) }
+  }
 
   var next = Map<AccountId, AccountId>(), waiting = Deque<AccountId>()
   waiting.push_back(editor)
   while waiting.pop_front() is some(to) {
-    invariant are_endorsements(state.roster, next)
+    invariant are_endorsements(state.roster, next), lead_to(editor, next)
+    invariant every from, hop in next { @left(state, from, hop) > 0 }
+    invariant every id in waiting.items() { id == editor or next.has(id) }
 
     for from in @suppliers[to] {
+      invariant are_endorsements(state.roster, next), lead_to(editor, next)
+      invariant every found, hop in next { @left(state, found, hop) > 0 }
+      invariant every id in waiting.items() { id == editor or next.has(id) }
+      invariant to == editor or next.has(to)
+
       traced = Size(@traced.get((from, to)) else 0)
       if from == editor or next.has(from) or state.carried(from, to) <= traced { continue }
       next[from] = to
@@ -89,6 +183,18 @@ spec fn are_endorsements(roster: Roster, next: Map<AccountId, AccountId>) -> Boo
   }
 }
 
+// When the search reached an account, counting from the editor at -1.
+spec fn order(next: Map<AccountId, AccountId>, id: AccountId) -> Int {
+  next.entry_list().find_where(entry => entry.key == id) else -1
+}
+
+// True if each hop leads to the editor, or to an account that the search had reached before.
+spec fn lead_to(editor: AccountId, next: Map<AccountId, AccountId>) -> Bool {
+  not next.has(editor) and every from, to in next {
+    (to == editor or next.has(to)) and order(next, to) < order(next, from)
+  }
+}
+
 fn follow(
   roster: Roster,
   next: Map<AccountId, AccountId>,
@@ -96,12 +202,21 @@ fn follow(
   editor: AccountId,
 ) -> List<AccountId> {
   require founder < roster.members.size, roster.members[founder].is_founder()
-  proved require are_endorsements(roster, next)
-  claim is_unbroken(roster, result, editor)
+  proved require are_endorsements(roster, next), lead_to(editor, next), next.has(founder)
+  claim is_unbroken(roster, result, editor) and result[0] == founder
+  claim every from: AccountId {
+    every to: AccountId { crossings(result, from, to) <= Int(next.get(from) == to) }
+  }
 
   var chain: List<AccountId> = [founder], last = founder
   while last != editor {
-    invariant is_unbroken(roster, chain, last)
+    invariant is_unbroken(roster, chain, last) and chain[0] == founder
+    invariant every from: AccountId {
+      every to: AccountId {
+        crossings(chain, from, to)
+          <= Int(next.get(from) == to and order(next, from) > order(next, last))
+      }
+    }
 
     last = next.get(last) else panic("the search started from the editor")
     chain.push(last)

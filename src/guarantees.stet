@@ -134,7 +134,7 @@ spec fn inflow_from(state: Federation, senders: [Int], to: Int) -> Int {
   senders.sum(from => inflow(state, from, to))
 }
 
-spec fn carried(state: Federation, from: Int, to: Int) -> Int {
+pub spec fn carried(state: Federation, from: Int, to: Int) -> Int {
   claim result <= capacity(state, from, to)
 
   max(inflow(state, from, to), 0)

@@ -48,6 +48,8 @@ pub fn trace_line(roster: Roster, round: Int, event: Event) -> Text {
 }
 
 fn recognized(state: Federation) -> Text {
+  proved require state.is_settled()
+
   found = chains.recognitions(state)
   editor_count = state.roster.members.size - state.roster.founder_count()
   section(
