@@ -1,7 +1,10 @@
 // Traces each recognized editor's unit back to the founder who supplied it.
+part tracing
+
 import ./federation { Federation }
 import ./guarantees
 import ./roster { AccountId, Roster }
+import ./sums
 
 // `chain` begins with a founder, and ends with the editor.
 pub data Recognition { editor: AccountId, chain: List<AccountId> }
@@ -50,7 +53,12 @@ pub fn recognitions(state: Federation) -> List<Recognition> {
   claim result.size == state.accounts.count(holder => holder.is_recognized())
   claim fit_together(state.roster, result)
 
+  // Every chain is found.
+  claim never panics
+  claim terminates
+
   var tracer = Tracer.new(state), listed = List<Recognition>()
+  proof starts_balanced(state, tracer)
   for editor, holder in state.accounts {
     invariant every id in 0..state.accounts.size {
       (id < editor and state.accounts[id].is_recognized())
@@ -58,7 +66,9 @@ pub fn recognitions(state: Federation) -> List<Recognition> {
     }
 
     invariant listed.size == state.accounts[..editor].count(earlier => earlier.is_recognized())
-    invariant tracer.is_within(state)
+    invariant tracer.is_within(state),
+      tracer.knows_suppliers(state),
+      tracer.is_balanced(state, editor)
     invariant every from in 0..state.accounts.size {
       tracer.untraced[from] + starts_at(listed, from)
           == state.accounts[from].ledger.supply - state.accounts[from].ledger.held
@@ -69,7 +79,9 @@ pub fn recognitions(state: Federation) -> List<Recognition> {
 
     if not holder.is_recognized() { continue }
     chain = tracer.shortest_chain(state, editor)
+    spec before = tracer
     tracer.use_up(chain)
+    proof chain_keeps_balance(state, before, tracer, chain, editor)
     listed.push(Recognition { editor, chain })
   }
 
@@ -82,30 +94,9 @@ type Tracer {
   traced: Map<(AccountId, AccountId), Int> = Map(),  // How many chains use each endorsement.
 }
 
-spec fn Tracer.traced_along(self, from: Int, to: Int) -> Int {
-  if 0 <= from <= 1 << 56 and 0 <= to <= 1 << 56 { @traced.get((from, to)) else 0 } else { 0 }
-}
-
-// The units that an endorsement carries and no chain has used yet.
-spec fn Tracer.left(self, state: Federation, from: Int, to: Int) -> Int {
-  guarantees.carried(state, from, to) - @traced_along(from, to)
-}
-
-// True if the chains so far use no more than founders gave out and endorsements carried.
-spec fn Tracer.is_within(self, state: Federation) -> Bool {
-  @untraced.size == state.accounts.size and every from in 0..state.accounts.size {
-    (if state.roster.members[from].supply > 0 {
-      @untraced[from] >= 0
-    } else {
-      @untraced[from] <= 0
-    })
-      and every to in 0..state.accounts.size {
-        @traced_along(from, to) >= 0 and @left(state, from, to) >= 0
-      }
-  }
-}
-
 fn Tracer.new(state: Federation) -> Tracer {
+  claim result.knows_suppliers(state)
+
   Tracer {
     suppliers: state.accounts.map(holder => {
       holder.ledger.links.keys().filter(peer => state.carried(peer, holder.id) > 0)
@@ -141,7 +132,8 @@ fn Tracer.use_up(edit self, chain: [AccountId]) {
 
 // Searches backward from the editor, breadth first, along units that no chain has used yet.
 fn Tracer.shortest_chain(self, state: Federation, editor: AccountId) -> List<AccountId> {
-  proved require @is_within(state), editor < state.accounts.size
+  proved require @is_within(state), @knows_suppliers(state), @is_balanced(state, editor)
+  proved require editor < state.accounts.size, state.accounts[editor].is_recognized()
   claim is_unbroken(state.roster, result, editor)
   claim @untraced[result[0]] > 0
   claim every from in 0..state.accounts.size {
@@ -151,19 +143,24 @@ fn Tracer.shortest_chain(self, state: Federation, editor: AccountId) -> List<Acc
   var next = Map<AccountId, AccountId>(), waiting = Deque<AccountId>()
   waiting.push_back(editor)
   while waiting.pop_front() is some(to) {
-    invariant are_endorsements(state.roster, next), lead_to(editor, next)
-    invariant every from, hop in next { @left(state, from, hop) > 0 }
-    invariant every id in waiting.items() { id == editor or next.has(id) }
+    invariant @are_usable_hops(state, editor, next)
+    invariant @is_frontier(state, editor, next, waiting.items())
+    decreases unreached_count(state, next) + waiting.size
 
-    for from in @suppliers[to] {
-      invariant are_endorsements(state.roster, next), lead_to(editor, next)
-      invariant every found, hop in next { @left(state, found, hop) > 0 }
-      invariant every id in waiting.items() { id == editor or next.has(id) }
-      invariant to == editor or next.has(to)
+    spec work_left = unreached_count(state, next) + waiting.size
+    for at, from in @suppliers[to] {
+      invariant @are_usable_hops(state, editor, next)
+      invariant @is_frontier(state, editor, next, [to] + waiting.items())
+      invariant unreached_count(state, next) + waiting.size == work_left
+      invariant every tried in @suppliers[to][..at] {
+        @left(state, tried, to) <= 0 or is_reached(editor, next, tried)
+      }
 
       traced = Size(@traced.get((from, to)) else 0)
       if from == editor or next.has(from) or state.carried(from, to) <= traced { continue }
+      spec before = next
       next[from] = to
+      proof one_fewer_unreached(state, before, next, from)
       if state.roster.members[from].is_founder() and @untraced[from] > 0 {
         return follow(state.roster, next, from, editor)
       }
@@ -172,6 +169,8 @@ fn Tracer.shortest_chain(self, state: Federation, editor: AccountId) -> List<Acc
     }
   }
 
+  proof search_cannot_run_dry(state, self, editor, next)
+  prove false
   panic("units are conserved, so each one can be traced to a founder")
 }
 
@@ -211,12 +210,15 @@ fn follow(
   var chain: List<AccountId> = [founder], last = founder
   while last != editor {
     invariant is_unbroken(roster, chain, last) and chain[0] == founder
+    invariant last == editor or next.has(last)
     invariant every from: AccountId {
       every to: AccountId {
         crossings(chain, from, to)
           <= Int(next.get(from) == to and order(next, from) > order(next, last))
       }
     }
+
+    decreases order(next, last) + 1
 
     last = next.get(last) else panic("the search started from the editor")
     chain.push(last)

@@ -3,6 +3,7 @@ part routes
 
 import ./account
 import ./federation { Federation }
+import ./sums
 
 // Every unit that the founders supplied is either held by an account or on its way to one.
 pub proof fn units_are_conserved(state: Federation) {
@@ -31,6 +32,21 @@ pub proof fn settled_units_add_up(state: Federation) {
     == everyone(state).sum(id => held(state, id))
   prove state.roster.members.sum(member => member.supply)
     == everyone(state).sum(id => supply(state, id))
+}
+
+// Then an account has its supply and what endorsements carry to it, less what they carry away.
+pub proof fn settled_books_balance(state: Federation, id: Int) {
+  require state.is_settled(), 0 <= id < state.accounts.size
+  claim state.accounts[id].ledger.held
+    == state.accounts[id].ledger.supply
+      + everyone(state).sum(peer => carried(state, peer, id) - carried(state, id, peer))
+
+  books_balance(state, id)
+  sum_same(
+    everyone(state),
+    peer => inflow(state, peer, id),
+    peer => carried(state, peer, id) - carried(state, id, peer),
+  )
 }
 
 // A group without a founder has no more recognized editors than its incoming endorsements can
@@ -76,7 +92,7 @@ pub proof fn recognitions_come_from_outside(state: Federation, group: Set<Int>) 
 
 // The terms that those rules use. An id that names no account has nothing.
 
-spec fn everyone(state: Federation) -> List<Int> { range_list(0, state.accounts.size) }
+pub spec fn everyone(state: Federation) -> List<Int> { range_list(0, state.accounts.size) }
 
 spec fn exists(state: Federation, id: Int) -> Bool { 0 <= id < state.accounts.size }
 

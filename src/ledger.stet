@@ -27,6 +27,8 @@ pub type Ledger {
   // The books balance.
   claim @held == @supply + total_inflow(@links, @account_count)
 
+  claim every peer, _ in @links { peer < @account_count }
+
   // No more has gone to a neighbor than its endorsement allows.
   claim every peer in 0..@account_count { link_in(@links, peer).room() >= 0 }
 

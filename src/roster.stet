@@ -13,6 +13,9 @@ pub data Member {
 pub fn Member.is_founder(self) -> Bool { @supply > 0 }
 
 pub type Roster { pub readonly members: List<Member> = [] }
+  claim every member in @members {
+    every to, _ in member.endorses { to < @members.size }
+  }
 
 pub fn Roster.new() -> Roster { Roster {} }
 

@@ -154,7 +154,7 @@ proof fn few_accounts_rise(state: Federation, founder: Int, limit: Int) {
 
   spec all = everyone(state)
   all_units_are_held(state)
-  sum_less(
+  sums.sum_less(
     all,
     founder,
     id => Int(0 < height(state, id) < limit),
@@ -165,13 +165,4 @@ proof fn few_accounts_rise(state: Federation, founder: Int, limit: Int) {
   prove all.sum(id => supply(state, id)) == state.roster.members.sum(member => member.supply)
   prove all.count(id => supply(state, id) > 0)
     == state.roster.members.count(member => member.supply > 0)
-}
-
-proof fn sum_less(ids: [Int], at: Int, low: fn(Int) -> Int, high: fn(Int) -> Int) {
-  require 0 <= at < ids.size, low(ids[at]) < high(ids[at]), every id in ids { low(id) <= high(id) }
-  claim ids.sum(low) < ids.sum(high)
-
-  sum_without(ids, at, low)
-  sum_without(ids, at, high)
-  sum_le(ids.without(at), low, high)
 }
