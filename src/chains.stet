@@ -1,5 +1,5 @@
 // Traces each recognized editor's unit back to the founder who supplied it.
-part tracing
+part tracing, optimum
 
 import ./federation { Federation }
 import ./guarantees

@@ -16,6 +16,39 @@ pub proof fn no_spare_unit_can_reach_the_excluded(state: Federation, route: [Int
   }
 }
 
+// The excluded editors are all in a group that has no spare unit, and that no more can enter.
+pub proof fn excluded_are_cut_off(state: Federation) {
+  require state.is_settled()
+  claim every id in everyone(state) {
+    if is_cut_off(state, id) { not has_spare_unit(state, id) } else { not is_excluded(state, id) }
+  }
+
+  claim every from in everyone(state) {
+    every to in everyone(state) {
+      is_cut_off(state, from) or not is_cut_off(state, to) or not can_carry_more(state, from, to)
+    }
+  }
+
+  if everyone(state).first_where(id => is_excluded(state, id)) is some(excluded) {
+    gap_divides_spare_from_excluded(state, excluded)
+    prove every from in everyone(state) {
+      every to in everyone(state) {
+        if height(state, from) > gap(state) and can_carry_more(state, from, to) {
+          height(state, to) > gap(state)
+        }
+      }
+    } by {
+      no_step_crosses_gap(state, from, to)
+    }
+  }
+}
+
+pub spec fn is_cut_off(state: Federation, id: Int) -> Bool {
+  opaque
+
+  everyone(state).any(other => is_excluded(state, other)) and height(state, id) < gap(state)
+}
+
 spec fn has_spare_unit(state: Federation, id: Int) -> Bool {
   supply(state, id) > 0 and held(state, id) > 0
 }
@@ -28,7 +61,7 @@ spec fn can_carry_more(state: Federation, from: Int, to: Int) -> Bool {
   carried(state, from, to) < capacity(state, from, to) or carried(state, to, from) > 0
 }
 
-// The steps of its proof.
+// The steps of their proofs.
 
 spec fn height(state: Federation, id: Int) -> Int {
   if exists(state, id) { state.accounts[id].height } else { 0 }
