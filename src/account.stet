@@ -271,6 +271,7 @@ fn Account.rise(edit self) {
   proved require not @is_at_rest()
   claim @only_sent_since(old self), @kept_step_since(old self)
 
+  proof @ledger.extra_units_can_go_back()
   open = @ledger.links.filter_map((peer, link) => if link.room() > 0 { peer } else { none })
   lowest = open.map(peer => @heard(peer).height).min()
   @height = max(@height, @height_above(lowest))
@@ -281,6 +282,8 @@ fn Account.rise(edit self) {
 
 // A founder stops at the ceiling, and only goes above it to return another founder's units.
 fn Account.height_above(self, lowest: Size?) -> Size {
+  proved require lowest is not none or (@ledger.supply > 0 and @height < @ceiling)
+
   if @ledger.supply > 0 and @height < @ceiling {
     return if lowest is some(height) { min(height + 1, @ceiling) } else { @ceiling }
   }
