@@ -60,6 +60,21 @@ test "one more unit anywhere behind a bottleneck would recognize one more editor
   }
 }
 
+test "an editor is called unconnected just when no endorsements lead there" (
+  shape: Shape,
+  seed: Int,
+) {
+  given = random_roster(shape, seed)
+  var is_connected = given.members.map(member => member.supply > 0)
+  for _ in given.members {
+    for from, member in given.members {
+      for to, _ in member.endorses { is_connected[to] = is_connected[to] or is_connected[from] }
+    }
+  }
+
+  expect explain(settle(given)).unconnected == given.ids().filter(id => not is_connected[id])
+}
+
 fn groups_of(state: Federation) -> List<List<AccountId>> {
   explain(state).bottlenecks
     .map(group => (group.spent_founders + group.recognized + group.excluded).sorted())

@@ -1,4 +1,5 @@
 import ./helpers { Shape, most_recognizable, random_faults, random_roster, settle }
+import ./roster { AccountId }
 import ./roster_file
 
 fn recognized_count(state: Federation) -> Int {
@@ -78,6 +79,27 @@ test "faults happen when they're asked for, and a seed repeats them" {
   expect totals.lost > 0 and totals.duplicated > 0 and totals.restarts == 4
   expect totals_of(faults) == totals
   expect totals_of(Faults { ..faults, seed: 8 }) != totals
+}
+
+test "the events tell of each recognition once, and of every crash" (shape: Shape, seed: Int) {
+  (given, faults) = (random_roster(shape, seed), random_faults(seed))
+  var run = Simulation.new(given, faults), announced = List<AccountId>(), down = Set<Text>()
+  run.run((_, event) => {
+    match event {
+      :recognized(id) => announced.push(id)
+      :crashed(community) => expect down.add(community)
+      :restarted(community) => expect down.swap_remove(community)
+      :posted(from, _, _) => expect not down.has(given.members[from].community)
+      :lost(from, to) => {
+        community = given.members[to].community
+        expect community != given.members[from].community or down.has(community)
+      }
+      :duplicated(from, to) => expect given.members[from].community != given.members[to].community
+    }
+  })
+
+  expect announced.sorted() == given.ids().filter(id => run.state().accounts[id].is_recognized())
+  expect down.is_empty() and run.totals.restarts == faults.restarts
 }
 
 const storm: Str = embed "../test/storm.txt"
