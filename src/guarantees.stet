@@ -168,7 +168,6 @@ proof fn all_units_are_held(state: Federation) {
 
   units_are_conserved(state)
   prove every from in everyone(state) { in_transit_from(state, from, everyone(state)) == 0 }
-  prove in_transit_among(state, everyone(state)) == 0
 }
 
 proof fn books_balance(state: Federation, id: Int) {

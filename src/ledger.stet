@@ -77,10 +77,6 @@ pub spec fn Ledger.follows(self, earlier: Ledger) -> Bool {
 // Units beyond an account's own supply came from a neighbor, so there's room to return them.
 pub proof fn Ledger.extra_units_can_go_back(self) {
   claim @held <= @supply or any _, link in @links { link.room() > 0 }
-
-  if every _, link in @links { link.room() <= 0 } {
-    sum_le(range_list(0, @account_count), peer => link_in(@links, peer).inflow(), _ => 0)
-  }
 }
 
 pub fn Ledger.send(edit self, to: AccountId, units: Size) {

@@ -51,7 +51,6 @@ pub fn Node.start(edit self, edit gate: Gate, edit events: List<Event>) {
 
   @is_up = true
   for at, id in copy @accounts {
-    invariant gate.only_used_by(@community, old gate)
     invariant every started in @accounts[..at] { @tends(gate.whole().accounts[started]) }
 
     notices = gate.start(@community, id)
@@ -91,8 +90,6 @@ pub fn Node.remind(edit self, edit gate: Gate, edit events: List<Event>) {
 
   timers = replace(edit @timers, Map())
   for (from, to), is_overdue in timers {
-    invariant gate.only_used_by(@community, old gate) and @is_up == old @is_up
-    invariant identical(gate.whole().accounts, (old gate).whole().accounts)
     invariant every link, _ in timers {
       _rest.has(link) or @timers.has(link) or not gate.whole().accounts[link.0].awaits(link.1)
     }

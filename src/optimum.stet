@@ -78,10 +78,8 @@ proof fn extra_recognition_is_a_gain(state: Federation, rival: [Recognition], id
   claim ends_at(rival, id) <= Int(is_recognized(state, id)) + gain_if_cut_off(state, rival, id)
 
   guarantees.excluded_are_cut_off(state)
-  prove guarantees.everyone(state)[id] == id
   gain_is_change_in_holdings(state, rival, id)
   distinct_chains_end_apart(rival, id)
-  prove state.roster.members[id].supply == 0 or ends_at(rival, id) == 0
 }
 
 proof fn gain_is_change_in_holdings(state: Federation, rival: [Recognition], id: Int) {

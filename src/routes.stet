@@ -92,8 +92,6 @@ proof fn gap_divides_spare_from_excluded(state: Federation, excluded: Int) {
   }
 
   levels_need_accounts(state, gap(state))
-  prove not is_occupied(state, gap(state))
-  prove height(state, excluded) == 0
   prove every id in everyone(state) {
     if has_spare_unit(state, id) { height(state, id) > gap(state) }
   } by {
@@ -143,7 +141,6 @@ proof fn spare_units_wait_at_ceiling(state: Federation, founder: Int) {
     id => if id == founder { supply(state, id) + 1 } else { held(state, id) },
     id => supply(state, id) + 1,
   )
-  prove all.sum(id => supply(state, id) + 1) == all.sum(id => supply(state, id)) + all.size
 }
 
 // There are too few accounts to fill every height up to the ceiling.
@@ -171,11 +168,7 @@ proof fn levels_need_accounts(state: Federation, limit: Int) {
   claim raised_count(state, limit) >= limit - 1
   decreases limit
 
-  if limit > 1 {
-    levels_need_accounts(state, limit - 1)
-    prove is_occupied(state, limit - 1)
-    prove everyone(state).count(id => height(state, id) == limit - 1) > 0
-  }
+  if limit > 1 { levels_need_accounts(state, limit - 1) }
 }
 
 // Only founders and recognized editors rise, and a founder's spare unit recognizes nobody.

@@ -3,10 +3,6 @@
 pub proof fn sum_less(ids: [Int], at: Int, low: fn(Int) -> Int, high: fn(Int) -> Int) {
   require 0 <= at < ids.size, low(ids[at]) < high(ids[at]), every id in ids { low(id) <= high(id) }
   claim ids.sum(low) < ids.sum(high)
-
-  sum_without(ids, at, low)
-  sum_without(ids, at, high)
-  sum_le(ids.without(at), low, high)
 }
 
 // If nothing flows into a group from outside, its members gain nothing overall.
