@@ -13,10 +13,13 @@
 2. No endorsement carries more units than its capacity.
 3. A group without a founder never gains more recognized editors than its incoming endorsements can
    carry.
-4. Every final recognition has an unbroken chain back to a founder.
+4. Every final recognition has an unbroken chain back to a founder, and the chains fit all the
+   supplies and capacities at once.
 5. An editor who has been recognized stays recognized while units are rerouted.
 6. Nobody is excluded while a spare unit could still be routed to them, and every exclusion is
    explained, by a bottleneck or by there being no chain of endorsements from a founder.
+7. When a run ends, every unit is either used by a recognized editor or back with a founder.
+8. A node reads and acts for only its own community's accounts.
 
 ## Other rules
 - Names are compared exactly, so Ada@en and ada@en are different accounts.

@@ -58,10 +58,12 @@ Messages carry running totals, so a repeat changes nothing and any later one mak
 | In src/ | Has |
 |-|-|
 | ledger, account, node | The rules that a node follows: its books, its routing and its retries |
-| federation, guarantees | All that a network can do to the accounts, and what holds in spite of it |
+| gate | A node's only way to the accounts, which admits it to its own |
+| federation | All that a network can do to the accounts |
 | simulation, event | The seeded network and its crashes |
 | chains, exclusions, report | The outcome |
 | roster, roster_file, invent | The endorsements |
+| guarantees, routes, tracing, optimum, sums | Only proofs |
 
 Units that nobody can use are slow to come home, so the work can grow as accounts times endorsements.
 An invented roster of 2,000 accounts takes under 2 seconds, and one of 12,000 about a minute.
@@ -75,26 +77,42 @@ These hold at every moment, for any order of deliveries, losses, duplicates and 
 - No endorsement carries more than its capacity.
 - A group without a founder never has more recognized editors than its incoming endorsements can
   carry.
-- An editor who is recognized stays recognized.
-- Units have been carried in from outside to any group that has a recognized editor and no founder.
-  So tracing an editor's units backward must reach a founder.
+- A run keeps the roster that was read, and an editor who is recognized stays recognized.
+- A node changes only its own community's accounts, and sends only their messages. It's only handed
+  messages for those, and can't read another account. That last part also rests on a line in
+  package.stet, which the compiler enforces.
 
-The list of chains is proved to cover exactly the recognized editors, and each chain to lead from a
-founder to its editor by endorsements in the roster. That the search finds every chain is checked on
-each run.
+These hold of every run that ends, whatever its faults were:
 
-The proofs assume that nodes follow the rules, that messages aren't forged or altered, and that what
-a node has saved survives a crash.
+- No unit is left in transit. Each recognized editor has exactly one, and the founders have the
+  rest, none more than it supplied. The three numbers worked out for the `Units` line add up.
+- No founder's spare unit has a route to an excluded editor, even by sending other units back.
+- No other way of routing the units within the supplies and capacities could recognize more editors.
+- The search for chains ends and can't panic. It gives one chain for each recognized editor and no
+  others, and each leads from a founder to its editor by endorsements in the roster.
+- Those chains fit all the supplies and capacities at once.
+
+Where the proofs stop:
+
+- They don't say that a run ends. Outside the search for chains, they don't rule out a panic either.
+- They start from the roster that the parser returns, and stop at the lists and numbers that the
+  report turns into text.
+- They assume that nodes follow the rules, that messages aren't forged or altered, and that what a
+  node has saved survives a crash.
+- The nodes add to one list of events, for the trace. None reads it, but nothing enforces that.
 
 ## What's checked or tested
 
-Each run checks that every bottleneck's recognized editors use up its limits exactly, which shows
-that no routing could recognize more.
+The bottlenecks aren't proved. Each run checks that every bottleneck's recognized editors use up its
+limits exactly, and panics if they don't.
 
-These are only tested, mostly on random rosters and faults:
+These are only tested, mostly with random faults on random rosters. Those are either tangles of up
+to 16 accounts, or lines of up to 48 with numbers up to 2^56. test/run.sh runs a few far larger ones.
 
-- The nodes settle, with no unit left in transit.
-- They recognize as many editors as a library's maximum flow does.
-- The chains fit all the supplies and capacities at once.
-- Each exclusion is explained once, and faults don't change the bottlenecks' groups.
+- The nodes settle, without a panic.
+- Each exclusion is explained once, an editor is called unconnected just when no endorsements lead
+  to them from a founder, and faults don't change the bottlenecks' groups.
+- The faults that are asked for happen, and the trace tells of each recognition and crash.
 - Reading a file, inventing one and printing the outcome.
+
+The tests also compare the number of recognized editors with a library's maximum flow.
