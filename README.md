@@ -107,7 +107,7 @@ The bottlenecks aren't proved. Each run checks that every bottleneck's recognize
 limits exactly, and panics if they don't.
 
 These are only tested, mostly with random faults on random rosters. Those are either tangles of up
-to 16 accounts, or lines of up to 48 with numbers up to 2^56. test/run.sh runs a few far larger ones.
+to 16 accounts, or lines of up to 48 with numbers up to 2^56. test/run.sh runs a few larger ones.
 
 - The nodes settle, without a panic.
 - Each exclusion is explained once, an editor is called unconnected just when no endorsements lead
