@@ -33,3 +33,15 @@ test "units are whole, positive and in range" {
   expect_refusal("founder c@x {units}", :bad_units)
   expect_refusal("endorse b@x a@x {units}", :bad_units)
 }
+
+test "a no-break space after an account isn't part of it" {
+  expect parse("founder ada@en 2\nendorse ada@en bob@de 2\nendorse bob@de\u{a0} cyd@fr 1")
+    == parse("founder ada@en 2\nendorse ada@en bob@de 2\nendorse bob@de cyd@fr 1")
+}
+
+test "an account that only looks like an earlier one is refused" {
+  twin = each("bjo\u{308}rn@sv", "björn@sv\u{200b}")
+  expect parse(
+    "founder ada@en 2\nendorse ada@en björn@sv 2\nendorse {twin} cyd@fr 1"
+  ) fails BadLine { number: 3, .. }
+}
