@@ -1,3 +1,6 @@
+import unicode
+import ./helpers { Shape, random_roster }
+
 test "reads founders, editors and endorsements in any order" {
   roster = parse(
     "\u{feff}endorse ada@en björn@sv 2  # met in person\r\n\nfounder ada@en 5\n\teditor ada@sv"
@@ -45,3 +48,43 @@ test "an account that only looks like an earlier one is refused" {
     "founder ada@en 2\nendorse ada@en björn@sv 2\nendorse {twin} cyd@fr 1"
   ) fails BadLine { number: 3, .. }
 }
+
+// Every character that has this Unicode property.
+fn chars_with(property: Str) -> List<Char> {
+  ranges = unicode.property_ranges(property) else panic("no such property")
+  var found = List<Char>()
+  for ends in ranges.chunks(2) {
+    for code in ends[0]..=ends[1] { found.push(Char.of(u32(code)) else panic("not a character")) }
+  }
+
+  found
+}
+
+test "the kind of space around words makes no difference" (shape: Shape, seed: Int) {
+  given = random_roster(shape, seed)
+  for space in chars_with("White_Space").filter(c => c is not '\n' | '\r') {
+    spaced = format(given).replace(" ", "{space}").replace("\n", "{space}\n{space}")
+    expect parse(spaced) == given
+  }
+}
+
+// Persian needs the invisible non-joiner in the last of these.
+const addresses: List<Text> = ["ada@en", "björn@sv", "Nguyễn@vi", "한글@ko", "علی\u{200c}رضا@fa"]
+
+test "an account keeps its spelling, and no other in the file may print the same" {
+  address = each(addresses)
+  letters = address.char_list()
+  var twins: List<Text> = [unicode.nfd(address)]
+  for hidden in chars_with("Default_Ignorable_Code_Point").filter(c => not c.is_unsafe_to_print()) {
+    at = Int(hidden) % (letters.size + 1)
+    twins.push((letters[..at] + [hidden] + letters[at..]).map(c => "{c}").join(""))
+  }
+
+  for twin in twins.filter(one => one != address) {
+    expect format(parse("editor {twin}\neditor {twin}")) == "editor {twin}\n"
+    expect parse("editor {address}\neditor {twin}") fails BadLine { number: 2, .. }
+    expect parse("editor {twin}\neditor {address}") fails BadLine { number: 2, .. }
+  }
+}
+
+expect parse("editor ada@en\neditor Ada@en\neditor adá@en").members.size == 3
