@@ -1,4 +1,5 @@
 // The text form of a roster, which README.md describes.
+import unicode
 import ./roster { AccountId, Roster }
 
 const byte_order_mark = "\u{feff}"
@@ -7,6 +8,7 @@ pub table Problem      | message: Str {
   not_utf8             | "the line isn't UTF-8"
   unknown_line         | "expected `founder ACCOUNT UNITS`, `editor ACCOUNT` or `endorse FROM TO UNITS`"
   bad_account          | "an account is written NAME@COMMUNITY, in printable characters"
+  look_alike           | "an account looks like an earlier one, but its invisible characters or accents are written differently"
   bad_units            | "units must be a whole number from 1 to 2^56"
   too_much_supply      | "the founders supply more than 2^56 units in all"
   repeated_founder     | "this account is already a founder"
@@ -18,7 +20,7 @@ pub data BadLine { number: Int, problem: Problem }
 
 type Reader {
   roster: Roster = Roster.new(),
-  ids: Map<Text, AccountId> = Map(),
+  ids: Map<Text, AccountId> = Map(),  // By how each account's address looks.
   total_supply: Size = 0,
 }
 
@@ -52,7 +54,7 @@ pub fn format(roster: Roster) -> Text {
 fn Reader.read_line(edit self, line: [u8]) {
   text = line.utf8() else fail Problem.not_utf8
   (content, _) = text.trim_prefix(byte_order_mark).cut('#')
-  match content.words().list() {
+  match unicode.words(content) {
     [] => {}
     ["editor", address] => _ = @account(address)
     ["founder", address, units] => @read_founder(address, parse_units(units))
@@ -78,12 +80,27 @@ fn Reader.read_endorsement(edit self, endorser: Str, endorsed: Str, capacity: Si
 
 // Finds an account, or adds it if this is its first mention.
 fn Reader.account(edit self, address: Str) -> AccountId {
-  if @ids.get(address) is some(known) { return known }
+  look = appearance(address)
+  if @ids.get(look) is some(known) {
+    if @roster.address(known) != address { fail Problem.look_alike }
+    return known
+  }
+
   (name, some(community)) = address.cut('@') else fail Problem.bad_account
   if not (is_name(name) and is_name(community)) { fail Problem.bad_account }
   id = @roster.add(name, community)
-  @ids[address] = id
+  @ids[look] = id
   id
+}
+
+// Addresses with the same appearance couldn't be told apart in the outcome.
+fn appearance(address: Str) -> Text {
+  var visible = ""
+  for c in address.chars {
+    if not unicode.is_default_ignorable(c) { visible.push_char(c) }
+  }
+
+  unicode.nfc(visible)
 }
 
 fn is_name(text: Str) -> Bool {

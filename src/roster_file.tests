@@ -46,7 +46,7 @@ test "an account that only looks like an earlier one is refused" {
   twin = each("bjo\u{308}rn@sv", "björn@sv\u{200b}")
   expect parse(
     "founder ada@en 2\nendorse ada@en björn@sv 2\nendorse {twin} cyd@fr 1"
-  ) fails BadLine { number: 3, .. }
+  ) fails BadLine { number: 3, problem: :look_alike }
 }
 
 // Every character that has this Unicode property.
@@ -82,8 +82,15 @@ test "an account keeps its spelling, and no other in the file may print the same
 
   for twin in twins.filter(one => one != address) {
     expect format(parse("editor {twin}\neditor {twin}")) == "editor {twin}\n"
-    expect parse("editor {address}\neditor {twin}") fails BadLine { number: 2, .. }
-    expect parse("editor {twin}\neditor {address}") fails BadLine { number: 2, .. }
+    expect parse("editor {address}\neditor {twin}") fails BadLine {
+      number: 2,
+      problem: :look_alike,
+    }
+
+    expect parse("editor {twin}\neditor {address}") fails BadLine {
+      number: 2,
+      problem: :look_alike,
+    }
   }
 }
 
