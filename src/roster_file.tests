@@ -95,3 +95,8 @@ test "an account keeps its spelling, and no other in the file may print the same
 }
 
 expect parse("editor ada@en\neditor Ada@en\neditor adá@en").members.size == 3
+
+test "a comment ends at a carriage return" {
+  expect parse("# Founders\rfounder ada@en 2\rendorse ada@en bob@de 1\r")
+    == parse("founder ada@en 2\nendorse ada@en bob@de 1")
+}
