@@ -1,3 +1,4 @@
+import random
 import unicode
 import ./helpers { Shape, random_roster }
 
@@ -99,4 +100,19 @@ expect parse("editor ada@en\neditor Ada@en\neditor adá@en").members.size == 3
 test "a comment ends at a carriage return" {
   expect parse("# Founders\rfounder ada@en 2\rendorse ada@en bob@de 1\r")
     == parse("founder ada@en 2\nendorse ada@en bob@de 1")
+}
+
+test "line endings and comments change neither the roster nor the line of a mistake" (
+  shape: Shape,
+  seed: Int,
+) {
+  given = random_roster(shape, seed)
+  lines = format(given).lines()
+  var rng = random.new(seed), text = ""
+  for line in lines {
+    text += line + ["", " # note"][rng.below(2)] + ["\n", "\r\n", "\r"][rng.below(3)]
+  }
+
+  expect parse(text) == given
+  expect parse(text + "oops") fails BadLine { number: lines.size + 1, problem: :unknown_line }
 }
