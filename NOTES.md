@@ -24,7 +24,7 @@
 ## Other rules
 - Names are compared exactly, so Ada@en and ada@en are different accounts. But a file is refused if
   two of its accounts differ only in invisible characters, or in how the same accent is encoded.
-- Any Unicode space parts the words of a line, so a name can't have one.
+- A line ends with LF, CR LF or CR. Any Unicode space parts its words, so a name can't have one.
 - A file is refused if an account endorses itself, or if a founder or an endorsement is given twice.
 - A supply or a capacity is from 1 to 2^56, and the supplies add up to no more than that.
 - Founders can be endorsed, and pass on each other's units, but none ends with more than it supplied.

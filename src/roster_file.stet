@@ -26,7 +26,8 @@ type Reader {
 
 pub fn parse(contents: [u8]) -> Roster {
   var reader = Reader {}
-  for index, line in contents.split('\n').list() {
+  unified = contents.replace("\r\n", "\n").replace("\r", "\n")
+  for index, line in unified.split('\n').list() {
     reader.read_line(line) catch problem { fail BadLine { number: index + 1, problem } }
   }
 
