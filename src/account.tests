@@ -77,3 +77,19 @@ test "a restart forgets confirmations, and asks again without sending more" {
     == [Notice { to: bob, action: :repeat }, Notice { to: cyd, action: :repeat }]
   expect founder.statement(cyd, :repeat) == transfer(ada, cyd, sent: 1, height: 1)
 }
+
+test "a return and a push to the same neighbor are told apart" {
+  roster = roster_file.parse("""
+    founder ada@en 3
+    endorse ada@en bob@de 3
+    endorse bob@de ada@en 1
+    endorse cyd@fr bob@de 3
+    """)
+  var editor = Account.new(roster, bob, ceiling(roster))
+  _ = editor.receive(transfer(ada, bob, sent: 1, height: 1))
+  expect editor.receive(transfer(cyd, bob, sent: 2, height: 5)) == [
+    Notice { to: ada, action: :give_back(1) },
+    Notice { to: ada, action: :push(1) },
+    Notice { to: cyd, action: :confirm },
+  ]
+}
