@@ -135,10 +135,17 @@ pub spec fn Account.kept_step_since(self, earlier: Account) -> Bool {
   }
 }
 
+// True if no notice tells of pushing more than this account's endorsement carries.
+spec fn Account.pushes_fit(self, notices: [Notice]) -> Bool {
+  every notice in notices {
+    if notice.action is :push(units) { units <= @ledger.link(notice.to).capacity }
+  }
+}
+
 // Starts from what's saved, the first time or after a crash.
 pub fn Account.start(edit self) -> List<Notice> {
   claim @only_sent_since(old self), @kept_step_since(old self)
-  claim @is_at_rest()
+  claim @is_at_rest(), @pushes_fit(result)
   claim every peer in 0..@ledger.account_count {
     @confirmed(peer) == 0 and @heard_height(peer) == 0 and (not @awaits(peer) or asks(result, peer))
   }
@@ -151,7 +158,7 @@ pub fn Account.start(edit self) -> List<Notice> {
 pub fn Account.receive(edit self, statement: Statement) -> List<Notice> {
   require statement.to == @id, statement.from < @ledger.account_count
   claim @follows(old self), @kept_step_since(old self)
-  claim @is_at_rest()
+  claim @is_at_rest(), @pushes_fit(result)
 
   // It takes in all that the statement says was sent, and nothing else.
   claim every peer in 0..@ledger.account_count {
@@ -224,7 +231,7 @@ fn Account.is_downhill(self, peer: AccountId) -> Bool {
 // Shares the units out evenly, so that one neighbor's friends don't get ahead of other neighbors.
 fn Account.pass_on_spare_units(edit self) -> List<Notice> {
   claim @only_sent_since(old self), @kept_step_since(old self)
-  claim @is_at_rest()
+  claim @is_at_rest(), @pushes_fit(result)
   claim identical(@memory.heard, old @memory.heard)
   claim every peer in 0..@ledger.account_count {
     @ledger.link(peer).sent == (old @ledger).link(peer).sent or asks(result, peer)
@@ -233,7 +240,7 @@ fn Account.pass_on_spare_units(edit self) -> List<Notice> {
   var notices = List<Notice>()
   while @spare_units() > 0 {
     invariant @only_sent_since(old self), @kept_step_since(old self)
-    invariant identical(@memory.heard, old @memory.heard)
+    invariant identical(@memory.heard, old @memory.heard), @pushes_fit(notices)
     invariant every peer in 0..@ledger.account_count {
       @ledger.link(peer).sent == (old @ledger).link(peer).sent or asks(notices, peer)
     }
@@ -255,7 +262,7 @@ fn Account.send_share(edit self, to: AccountId, share_count: Size) -> Notice {
   require share_count > 0
   claim @only_sent_since(old self)
   claim @height == old @height
-  claim result.to == to and result.action.wants_reply()
+  claim result.to == to and result.action.wants_reply() and @pushes_fit([result])
   claim every peer in 0..@ledger.account_count {
     peer == to or @ledger.link(peer) == (old @ledger).link(peer)
   }
