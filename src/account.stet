@@ -258,6 +258,7 @@ fn Account.pass_on_spare_units(edit self) -> List<Notice> {
   notices
 }
 
+// A share is either returned or pushed, and the neighbor's own units go back first.
 fn Account.send_share(edit self, to: AccountId, share_count: Size) -> Notice {
   require share_count > 0
   claim @only_sent_since(old self)
@@ -268,9 +269,11 @@ fn Account.send_share(edit self, to: AccountId, share_count: Size) -> Notice {
   }
 
   link = @ledger.link(to)
-  units = min(@spare_units().ceil_div(share_count), link.room())
+  is_return = link.inflow() > 0
+  units =
+    min(@spare_units().ceil_div(share_count), if is_return { link.inflow() } else { link.room() })
   @ledger.send(to, units)
-  Notice { to, action: if units <= link.inflow() { :give_back(units) } else { :push(units) } }
+  Notice { to, action: if is_return { :give_back(units) } else { :push(units) } }
 }
 
 // Rises to just above the lowest neighbor that there's room to send to.
