@@ -112,3 +112,16 @@ test "duplicates don't set off a storm of confirmations" {
     expect run.state().in_flight.size < 1000
   }
 }
+
+test "what a restarted node repeats isn't answered in the same round" {
+  given = roster_file.parse("founder ada@en 1\nendorse ada@en bob@en 1")
+  var run = Simulation.new(given, Faults { seed: 1, restarts: 1 })
+  var restarted_in = 0
+  var answered_in = 0
+  run.run((round, event) => {
+    if event is :restarted(_) { restarted_in = round }
+    if event is :posted(_, _, :confirm) { answered_in = round }
+  })
+
+  expect answered_in == restarted_in + 1
+}
