@@ -125,3 +125,23 @@ test "what a restarted node repeats isn't answered in the same round" {
 
   expect answered_in == restarted_in + 1
 }
+
+test "every message takes a round at least, and just one within a community" (
+  shape: Shape,
+  seed: Int,
+) {
+  given = random_roster(shape, seed)
+  var run = Simulation.new(given, random_faults(seed))
+  while not run.is_finished() {
+    events = run.run_round()
+    var waiting = run.state().in_flight.map(statement => (statement.from, statement.to))
+    for event in events {
+      :posted(from, to, _) = event else continue
+      at = waiting.find((from, to)) else panic("a message didn't outlast the round it was sent in")
+      _ = waiting.swap_remove(at)
+    }
+
+    // The rest are from earlier rounds.
+    expect waiting.all(((from, to)) => given.members[from].community != given.members[to].community)
+  }
+}
