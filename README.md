@@ -30,7 +30,7 @@ Build it with `stet build`, which writes tmp/main.
       hana@ja
 
     Units: 10 supplied, 7 used, 3 left with founders
-    Network: 5 nodes, 180 rounds, 138 messages, 25 lost, 4 duplicated, 3 restarts
+    Network: 5 nodes, 312 rounds, 167 messages, 32 lost, 7 duplicated, 3 restarts
 
 Each chain is the route of one unit. A bottleneck is a group of editors who compete for too few
 units, with the full endorsements and spent founders that its units come from. Where several limits

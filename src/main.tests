@@ -27,7 +27,7 @@ test "a careless endorsement admits no more than its capacity" with scenarios {
       hana@ja
 
     Units: 10 supplied, 7 used, 3 left with founders
-    Network: 5 nodes, 180 rounds, 138 messages, 25 lost, 4 duplicated, 3 restarts
+    Network: 5 nodes, 312 rounds, 167 messages, 32 lost, 7 duplicated, 3 restarts
 
     """
   with_tool(() => {

@@ -109,11 +109,12 @@ fn Simulation.run_round(edit self) -> List<Event> {
   if @round == 1 {
     for edit node in @nodes { node.start(edit @gate, edit events) }
   } else {
+    sent_earlier = @state().in_flight.size
     @restart_some_nodes(edit events)
     @maybe_crash_a_node(edit events)
 
     // Going backward skips this round's new statements, even those that a discard moves.
-    for at in reverse 0..@state().in_flight.size { @carry(at, edit events) }
+    for at in reverse 0..sent_earlier { @carry(at, edit events) }
   }
 
   if @round % (trips_before_reminder * @faults.delay) == 0 {
