@@ -52,3 +52,36 @@ test "each kind of event has its line in the trace" {
 
     """
 }
+
+test "every bottleneck is printed, with all of its limits" {
+  given = roster_file.parse("""
+    founder ada@en 9
+    endorse ada@en bob@de 1
+    endorse ada@en cyd@fr 1
+    endorse bob@de dov@es 9
+    endorse cyd@fr dov@es 9
+
+    founder eve@en 1
+    founder fay@de 1
+    endorse eve@en gus@fr 9
+    endorse fay@de gus@fr 9
+    endorse gus@fr hal@es 9
+    endorse hal@es ivy@ja 9
+    """)
+  sections = printed_outcome(given, each(0..5)).split_text("\n\n").list()
+  expect sections.size == 4
+  expect sections[1] == """
+    Bottleneck: 2 units for 3 editors
+      full endorsement: ada@en -> bob@de, capacity 1
+      full endorsement: ada@en -> cyd@fr, capacity 1
+      recognized: bob@de, cyd@fr
+      excluded: dov@es
+    """
+  expect sections[2] == """
+    Bottleneck: 2 units for 3 editors
+      spent founder: eve@en, supply 1
+      spent founder: fay@de, supply 1
+      recognized: gus@fr, hal@es
+      excluded: ivy@ja
+    """
+}
