@@ -4,8 +4,14 @@
 - Does a founder use one of its own units? Here it doesn't. Founders are trusted from the start, and
   aren't counted among the recognized editors.
 - Who should win when editors compete for too few units? Here it's whoever a unit reaches first, so
-  the network's timing can change who is recognized, though never how many.
+  the network's timing can change who is recognized, though never how many. So if the supply runs
+  short, a fake near a founder can take the unit that a more distant honest editor would have had.
 - Can endorsements be added or withdrawn while the nodes negotiate? Here they're fixed for a run.
+- How large must a roster be able to get? Here one of 10,000 accounts or more can take minutes, as
+  README.md shows, because no node can tell that a spare unit has nowhere left to go. The simulation
+  could tell the founders, but then the nodes wouldn't be working alone.
+- Should names that only resemble each other be refused, such as ada@en with a Latin or a Cyrillic a?
+  Here they're two accounts, and a reader of the outcome may not be able to tell which is which.
 
 ## Rules that must always hold
 1. Trust units are never created or lost in a transfer, whatever the network drops, repeats or
@@ -33,6 +39,8 @@
 - A crash keeps a node's books and heights. It wipes its timers and what it heard of its neighbors'
   heights and confirmations, and messages that reach the node while it's down are lost.
 - A message within one community takes one round, and only a crash can lose it.
+- A duplicate can itself be duplicated or lost, and the `Network` line counts those too. So it may
+  count a message as lost though an earlier copy arrived.
 - Every crash that `--restarts` asks for happens, even if the nodes have settled by then.
 - The simulation sees when the nodes have settled, and works out the chains and bottlenecks from
   their books. The nodes don't detect the end themselves.

@@ -41,7 +41,7 @@ lie one behind another, it names the nearest to the excluded editors that holds 
     tmp/main invent --editors 50 --fakes 200 --careless 3 | tmp/main run -
 
 Each command has a `--help`. The same file and options always give the same run. The exit code is 1
-for a mistake in the file, and 2 for a wrong option or a file that can't be read.
+for a mistake in the file, and 2 for a wrong option, a file that can't be read or lost output.
 
 A file has these lines, in any order. An account is NAME@COMMUNITY, and exists once it's mentioned.
 
@@ -65,8 +65,15 @@ Messages carry running totals, so a repeat changes nothing and any later one mak
 | roster, roster_file, invent | The endorsements |
 | guarantees, routes, tracing, optimum, sums | Only proofs |
 
-Units that nobody can use are slow to come home, so the work can grow as accounts times endorsements.
-An invented roster of 2,000 accounts takes under 2 seconds, and one of 12,000 about a minute.
+Units that nobody can use are slow to come home, so the work can grow as accounts times endorsements,
+and further with many founders or communities. Fakes count as accounts, even if they're excluded.
+
+| Roster | Takes about |
+|-|-|
+| `invent --editors 1000 --fakes 1000` | 1.5 seconds |
+| `invent --editors 1000 --fakes 100000` | 50 seconds |
+| `invent --editors 6000 --fakes 6000` | 80 seconds |
+| One founder endorses 20,000 editors for 2 units each, and has a unit to spare | 150 seconds |
 
 ## What's proved
 
@@ -74,7 +81,7 @@ These hold at every moment, for any order of deliveries, losses, duplicates and 
 
 - The units that accounts hold and those in transit add up to what the founders supplied. Any
   message that gets through completes all the transfers that it counts.
-- No endorsement carries more than its capacity.
+- No endorsement carries more than its capacity, and no push along it is larger than that.
 - A group without a founder never has more recognized editors than its incoming endorsements can
   carry.
 - A run keeps the roster that was read, and an editor who is recognized stays recognized.
@@ -113,6 +120,7 @@ to 16 accounts, or lines of up to 48 with numbers up to 2^56. test/run.sh runs a
 - Each exclusion is explained once, an editor is called unconnected just when no endorsements lead
   to them from a founder, and faults don't change the bottlenecks' groups.
 - The faults that are asked for happen, and the trace tells of each recognition and crash.
+- Every message takes at least a round.
 - Reading a file, inventing one and printing the outcome.
 
 The tests also compare the number of recognized editors with a library's maximum flow.

@@ -18,7 +18,7 @@ Plan is cli.Cli
 
 const languages: List<Text> = ["en", "de", "fr", "es", "ja", "ar", "sw", "hi", "pt", "uk"]
 
-// The founders supply enough for everyone, so only the endorsements hold the fakes back.
+// Between them, the founders supply enough for everyone, including the fakes.
 pub fn invent(plan: Plan) -> Roster {
   var inventor = Inventor { plan, rng: random.new(plan.seed) }
   supply = max((plan.editors + plan.fakes).ceil_div(plan.founders), 1)
