@@ -154,6 +154,8 @@ proof fn ceiling_is_above_gap(state: Federation, founder: Int, excluded: Int) {
     few_accounts_rise(state, founder, height(state, founder) + 1)
     prove height(state, excluded) == 0
     prove raised_count(state, height(state, founder) + 1) < state.accounts.size
+
+    // Yet the ceiling is at least one of those two bounds.
     prove account.is_high_enough(state.roster, state.accounts[founder].ceiling)
   }
 }
