@@ -1,41 +1,47 @@
 # Notes
 
 ## Open questions about the spec
-- Does a founder use one of its own units? Here it doesn't. Founders are trusted from the start, and
-  aren't counted among the recognized editors.
-- Who should win when editors compete for too few units? Here it's whoever a unit reaches first, so
-  the network's timing can change who is recognized, though never how many. So if the supply runs
-  short, a fake near a founder can take the unit that a more distant honest editor would have had.
-- Can endorsements be added or withdrawn while the nodes negotiate? Here they're fixed for a run.
-- How large must a roster be able to get? Here one of 10,000 accounts or more can take minutes, as
-  README.md shows, because no node can tell that a spare unit has nowhere left to go. The simulation
-  could tell the founders, but then the nodes wouldn't be working alone.
-- Should names that only resemble each other be refused, such as ada@en with a Latin or a Cyrillic a?
-  Here they're two accounts, and a reader of the outcome may not be able to tell which is which.
+- Does an endorsement count as "carrying units" if they only went around a ring of endorsements?
+  Here it does, since it's in the books, and no node can tell those units from others. But no printed
+  chain shows them.
 
 ## Rules that must always hold
 1. Trust units are never created or lost in a transfer, whatever the network drops, repeats or
-   reorders, and whichever nodes restart.
-2. No endorsement carries more units than its capacity.
+   reorders, and whichever nodes restart. Raising a founder's supply adds just the difference.
+2. No endorsement carries more units than its capacity. Until a step settles, one that it withdrew
+   or lowered may carry up to its old capacity.
 3. A group without a founder never gains more recognized editors than its incoming endorsements can
    carry.
 4. Every final recognition has an unbroken chain back to a founder, and the chains fit all the
-   supplies and capacities at once.
-5. An editor who has been recognized stays recognized while units are rerouted.
+   supplies and capacities at once. They pass only through founders and recognized editors.
+5. An editor who has been recognized stays recognized while units are rerouted. They lose recognition
+   only if an endorsement that a step withdrew or lowered was carrying units, and led to them directly
+   or by others that were carrying units.
 6. Nobody is excluded while a spare unit could still be routed to them, and every exclusion is
    explained, by a bottleneck or by there being no chain of endorsements from a founder.
-7. When a run ends, every unit is either used by a recognized editor or back with a founder.
-8. A node reads and acts for only its own community's accounts.
+7. When a run ends or a step settles, every unit is either used by a recognized editor or back with
+   a founder. Rules 3, 4 and 6 then hold for the endorsements that stand.
+8. A node reads and acts for only its own community's accounts, and learns only the changes that name
+   them. The simulation may tell it when all have settled, and how many accounts and units there are,
+   but not whom to recognize.
+9. Editors who were recognized before a step come first. At least as many keep recognition as could
+   by chains through only founders and each other, using the step's new endorsements too.
+10. With the same options, adding steps at the end never alters what is reported for the start or for
+    earlier steps. The start is settled exactly as `run` settles it.
 
 ## Other rules
+- A founder uses no unit, and isn't counted among the editors.
 - Names are compared exactly, so Ada@en and ada@en are different accounts. But a file is refused if
   two of its accounts differ only in invisible characters, or in how the same accent is encoded.
 - A line ends with LF, CR LF or CR. Any Unicode space parts its words, so a name can't have one.
 - A file is refused if an account endorses itself, or if a founder or an endorsement is given twice.
-- A supply or a capacity is from 1 to 2^56, and the supplies add up to no more than that.
+- A supply or a capacity is from 1 to 2^56, and the supplies add up to no more than that, even after
+  a raise.
+- An account in a file of changes is also refused if it only looks like one in the roster.
+- Two steps may have the same name, and `endorse` may set the capacity that already stands.
 - Founders can be endorsed, and pass on each other's units, but none ends with more than it supplied.
-- Beyond its own accounts and their neighbors, a node knows only two numbers that are fixed at the
-  start: how many accounts there are, and the height at which a founder takes its units back.
+- Beyond its own accounts and their neighbors, a node knows only two numbers that are fixed for each
+  step: how many accounts there are, and the height at which a founder takes its units back.
 - A crash keeps a node's books and heights. It wipes its timers and what it heard of its neighbors'
   heights and confirmations, and messages that reach the node while it's down are lost.
 - A message within one community takes one round, and only a crash can lose it.
