@@ -37,6 +37,24 @@ pub fn Roster.endorse(edit self, from: AccountId, to: AccountId, capacity: Size)
   @members[from].endorses[to] = capacity
 }
 
+pub type Change =
+  | join(name: Text, community: Text)  // An account's first mention.
+  | endorse(from: AccountId, to: AccountId, capacity: Size)
+  | withdraw(from: AccountId, to: AccountId)
+  | raise(founder: AccountId, supply: Size)
+
+// Changes that take effect together.
+pub data Step { name: Text, changes: List<Change> = [] }
+
+pub fn Roster.apply(edit self, change: Change) {
+  match change {
+    :join(name, community) => _ = @add(name, community)
+    :endorse(from, to, capacity) => @endorse(from, to, capacity)
+    :withdraw(from, to) => @members[from].endorses.swap_remove(to)
+    :raise(founder, supply) => @make_founder(founder, supply)
+  }
+}
+
 // Returns 0 if there's no such endorsement.
 pub fn Roster.capacity(self, from: AccountId, to: AccountId) -> Size {
   require from < @members.size

@@ -1,6 +1,8 @@
 // The text form of a roster, which README.md describes.
+part change_file
+
 import unicode
-import ./roster { AccountId, Roster }
+import ./roster { AccountId, Change, Roster, Step }
 
 const byte_order_mark = "\u{feff}"
 
@@ -14,6 +16,12 @@ pub table Problem      | message: Str {
   repeated_founder     | "this account is already a founder"
   repeated_endorsement | "this endorsement was already given"
   self_endorsement     | "an account can't endorse itself"
+  unknown_change       | "expected `step NAME`, `endorse FROM TO UNITS`, `withdraw FROM TO`, `founder ACCOUNT UNITS` or `editor ACCOUNT`"
+  bad_step_name        | "a step's name is one word, in printable characters"
+  no_step              | "a change needs a `step` line before it"
+  not_standing         | "there's no such endorsement to withdraw"
+  changed_twice        | "this step already changes that endorsement or founder"
+  not_a_raise          | "a `founder` line has to raise the supply of an existing founder"
 }
 
 pub data BadLine { number: Int, problem: Problem }
@@ -26,11 +34,7 @@ type Reader {
 
 pub fn parse(contents: [u8]) -> Roster {
   var reader = Reader {}
-  unified = contents.replace("\r\n", "\n").replace("\r", "\n")
-  for index, line in unified.split('\n').list() {
-    reader.read_line(line) catch problem { fail BadLine { number: index + 1, problem } }
-  }
-
+  for_each_line(contents, words => reader.read_line(words))
   reader.roster
 }
 
@@ -52,11 +56,22 @@ pub fn format(roster: Roster) -> Text {
   accounts + endorsements
 }
 
-fn Reader.read_line(edit self, line: [u8]) {
-  text = line.utf8() else fail Problem.not_utf8
-  (content, _) = text.trim_prefix(byte_order_mark).cut('#')
-  match unicode.words(content) {
-    [] => {}
+// Passes on the words of each line that has any.
+fn for_each_line(contents: [u8], handle: fn([Str]) fails Problem) {
+  unified = contents.replace("\r\n", "\n").replace("\r", "\n")
+  for index, line in unified.split('\n').list() {
+    number = index + 1
+    text = line.utf8() else fail BadLine { number, problem: :not_utf8 }
+    (content, _) = text.trim_prefix(byte_order_mark).cut('#')
+    words = unicode.words(content)
+    if not words.is_empty() {
+      handle(words) catch problem { fail BadLine { number, problem } }
+    }
+  }
+}
+
+fn Reader.read_line(edit self, words: [Str]) {
+  match words {
     ["editor", address] => _ = @account(address)
     ["founder", address, units] => @read_founder(address, parse_units(units))
     ["endorse", from, to, units] => @read_endorsement(from, to, parse_units(units))
@@ -105,8 +120,10 @@ fn appearance(address: Str) -> Text {
 }
 
 fn is_name(text: Str) -> Bool {
-  not text.is_empty() and text.char_list().all(c => c != '@' and not c.is_unsafe_to_print())
+  not text.is_empty() and not text.has('@') and is_printable(text)
 }
+
+fn is_printable(text: Str) -> Bool { text.char_list().all(c => not c.is_unsafe_to_print()) }
 
 fn parse_units(word: Str) -> Size {
   number = word.parse_digits(10) else fail Problem.bad_units

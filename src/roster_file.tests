@@ -116,3 +116,98 @@ test "line endings and comments change neither the roster nor the line of a mist
   expect parse(text) == given
   expect parse(text + "oops") fails BadLine { number: lines.size + 1, problem: :unknown_line }
 }
+
+fn changes_to_pair(text: [u8]) -> List<Step> {
+  parse_changes(parse("founder a@x 2\nendorse a@x björn@x 1"), text)
+}
+
+test "reads steps, with accounts joining at their first mention" {
+  steps = changes_to_pair("""
+    \u{feff}# A comment may come first.
+    step 2027-01\r
+    endorse c@y d@y 3  # two newcomers\rwithdraw a@x björn@x
+    founder a@x 3
+    editor björn@x
+    step quiet
+    step quiet
+    editor e@z
+    endorse a@x björn@x 2
+    withdraw c@y d@y
+    founder a@x {1 << 56}
+    """)
+  expect steps == [
+    Step {
+      name: "2027-01",
+      changes: [:join("c", "y"), :join("d", "y"), :endorse(2, 3, 3), :withdraw(0, 1), :raise(0, 3)],
+    },
+    Step { name: "quiet" },
+    Step {
+      name: "quiet",
+      changes: [:join("e", "z"), :endorse(0, 1, 2), :withdraw(2, 3), :raise(0, 1 << 56)],
+    },
+  ]
+}
+
+expect changes_to_pair("").is_empty()
+expect changes_to_pair(['\n', 0xff]) fails BadLine { number: 2, problem: :not_utf8 }
+
+test "a change before the first step is refused" {
+  line = each("editor a@x", "founder a@x 3", "endorse a@x c@x 1", "withdraw a@x björn@x")
+  expect changes_to_pair("\n{line}\nstep one") fails BadLine { number: 2, problem: :no_step }
+}
+
+// The mistake is in the last of the lines.
+fn expect_refused_change(lines: Str, problem: Problem) {
+  number = 1 + lines.lines().size
+  expect changes_to_pair("step one\n{lines}") fails BadLine { number, problem }
+}
+
+test "a line that isn't a change is refused" {
+  line = each("step", "step two words", "withdraw a@x björn@x 1", "endorse a@x c@x", "vouch")
+  expect_refused_change(line, :unknown_change)
+}
+
+test "a change that a roster would refuse is refused" {
+  expect_refused_change("step a\u{1b}b", :bad_step_name)
+  expect_refused_change(each("editor c", "withdraw a@x @x"), :bad_account)
+  expect_refused_change("editor bjo\u{308}rn@x", :look_alike)
+  expect_refused_change("editor c@x\nstep two\neditor c@x\u{200b}", :look_alike)
+  expect_refused_change("{each("endorse a@x c@x", "founder a@x")} {each(0, 1 << 57)}", :bad_units)
+  expect_refused_change("endorse a@x a@x 1", :self_endorsement)
+}
+
+test "only an endorsement that stands can be withdrawn" {
+  lines = each(
+    "withdraw björn@x a@x",
+    "withdraw a@x c@x",
+    "withdraw a@x björn@x\nstep two\nwithdraw a@x björn@x",
+  )
+  expect_refused_change(lines, :not_standing)
+}
+
+test "a step changes an endorsement or a founder only once" {
+  changes: List<Text> = ["endorse a@x björn@x 2", "withdraw a@x björn@x"]
+  expect_refused_change("{each(changes)}\n{each(changes)}", :changed_twice)
+  expect_refused_change("founder a@x 3\nfounder a@x 4", :changed_twice)
+}
+
+test "a founder line has to raise a founder's supply" {
+  lines = each(
+    "founder a@x 2",
+    "founder a@x 1",
+    "founder björn@x 5",
+    "founder c@x 5",
+    "founder a@x 4\nstep two\nfounder a@x 3",
+  )
+  expect_refused_change(lines, :not_a_raise)
+}
+
+test "raises can't take the whole supply past its limit" {
+  given = parse("founder a@x 1\nfounder b@x 1")
+  fitting = "step one\nfounder a@x {(1 << 56) - 2}\nfounder b@x 2"
+  expect parse_changes(given, fitting).size == 1
+  expect parse_changes(given, "{fitting}\nstep two\nfounder b@x 3") fails BadLine {
+    number: 5,
+    problem: :too_much_supply,
+  }
+}

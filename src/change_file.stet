@@ -1,0 +1,82 @@
+// The text form of the steps that change a roster, which README.md describes.
+part of roster_file
+
+type ChangeReader {
+  standing: Reader,  // Has the roster as the lines so far leave it.
+  steps: List<Step> = [],
+  // What the latest step has changed.
+  endorsements: Set<(AccountId, AccountId)> = Set(),
+  founders: Set<AccountId> = Set(),
+}
+
+pub fn parse_changes(roster: Roster, contents: [u8]) -> List<Step> {
+  ids = Map.of(roster.ids(), id => (appearance(roster.address(id)), id))
+  var reader = ChangeReader {
+    standing: Reader { roster, ids, total_supply: roster.total_supply() },
+  }
+
+  for_each_line(contents, words => reader.read_line(words))
+  reader.steps
+}
+
+fn ChangeReader.read_line(edit self, words: [Str]) {
+  match words {
+    ["step", name] => @begin_step(name)
+    ["editor", address] => _ = @account(address)
+    ["founder", address, units] => @read_raise(address, parse_units(units))
+    ["endorse", endorser, endorsed, units] => {
+      (from, to) = @endorsement(endorser, endorsed)
+      @record(:endorse(from, to, parse_units(units)))
+    }
+    ["withdraw", endorser, endorsed] => {
+      (from, to) = @endorsement(endorser, endorsed)
+      if @standing.roster.capacity(from, to) == 0 { fail Problem.not_standing }
+      @record(:withdraw(from, to))
+    }
+    else => fail Problem.unknown_change
+  }
+}
+
+fn ChangeReader.begin_step(edit self, name: Str) {
+  if not is_printable(name) { fail Problem.bad_step_name }
+  @steps.push(Step { name })
+  @endorsements = Set()
+  @founders = Set()
+}
+
+fn ChangeReader.read_raise(edit self, address: Str, supply: Size) {
+  founder = @account(address)
+  if not @founders.add(founder) { fail Problem.changed_twice }
+  earlier = @standing.roster.members[founder].supply
+  if not 0 < earlier < supply { fail Problem.not_a_raise }
+  @standing.total_supply =
+    Size.of(@standing.total_supply + supply - earlier) else fail Problem.too_much_supply
+  @record(:raise(founder, supply))
+}
+
+// Finds the two ends of an endorsement that this step changes.
+fn ChangeReader.endorsement(edit self, endorser: Str, endorsed: Str) -> (AccountId, AccountId) {
+  from = @account(endorser)
+  to = @account(endorsed)
+  if from == to { fail Problem.self_endorsement }
+  if not @endorsements.add((from, to)) { fail Problem.changed_twice }
+  (from, to)
+}
+
+// Finds an account that a change names. At its first mention, it joins in the latest step.
+fn ChangeReader.account(edit self, address: Str) -> AccountId {
+  if @steps.is_empty() { fail Problem.no_step }
+  known_count = @standing.roster.members.size
+  id = @standing.account(address)
+  if id == known_count {
+    member = @standing.roster.members[id]
+    @steps[@steps.size - 1].changes.push(:join(member.name, member.community))
+  }
+
+  id
+}
+
+fn ChangeReader.record(edit self, change: Change) {
+  @standing.roster.apply(change)
+  @steps[@steps.size - 1].changes.push(change)
+}
