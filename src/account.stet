@@ -7,7 +7,7 @@
 // more than one step above a neighbor that it has room to send to. So when a founder has risen
 // higher than any route is long, nobody in need is within its reach, and it takes its units back.
 import ./ledger { Ledger }
-import ./roster { AccountId, Roster }
+import ./roster { AccountId, Member, Roster }
 
 // The only message. It gives the sender's whole view of one link.
 pub data Statement {
@@ -79,6 +79,15 @@ pub spec fn is_high_enough(roster: Roster, height: Int) -> Bool {
 
 pub fn Account.new(roster: Roster, id: AccountId, ceiling: Size) -> Account {
   Account { id, ledger: Ledger.new(roster, id), ceiling }
+}
+
+// Takes on its own part of a new roster. The old heights don't measure the new routes, so every
+// account has to do this together, while no statement is in flight.
+pub fn Account.revise(edit self, owner: Member, account_count: Size, ceiling: Size) {
+  @height = 0
+  @memory = Memory {}
+  @ceiling = ceiling
+  @ledger.revise(owner, account_count)
 }
 
 pub fn Account.is_recognized(self) -> Bool { @ledger.supply == 0 and @ledger.held > 0 }

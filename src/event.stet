@@ -9,6 +9,7 @@ pub type Event =
   | recognized(editor: AccountId)
   | crashed(community: Text)
   | restarted(community: Text)
+  | step_begins(name: Text)
 
 pub data Totals { posted: Int = 0, lost: Int = 0, duplicated: Int = 0, restarts: Int = 0 }
 
@@ -18,6 +19,6 @@ pub fn Totals.add(edit self, event: Event) {
     :lost(_, _) => @lost += 1
     :duplicated(_, _) => @duplicated += 1
     :restarted(_) => @restarts += 1
-    :recognized(_) | :crashed(_) => {}
+    :recognized(_) | :crashed(_) | :step_begins(_) => {}
   }
 }

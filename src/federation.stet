@@ -78,6 +78,19 @@ pub fn Federation.new(take roster: Roster) -> Federation {
   Federation { roster, accounts }
 }
 
+// Moves on to a later roster. Each account is told only its own supply and endorsements.
+pub fn Federation.revise(edit self, take roster: Roster) {
+  require @in_flight.is_empty(), roster.members.size >= @accounts.size
+
+  ceiling = account.ceiling(roster)
+  for id, edit holder in @accounts {
+    holder.revise(roster.members[id], roster.members.size, ceiling)
+  }
+
+  for id in @accounts.size..roster.members.size { @accounts.push(Account.new(roster, id, ceiling)) }
+  @roster = roster
+}
+
 // True if the roster is the same, and everyone who was recognized still is.
 pub spec fn Federation.follows(self, earlier: Federation) -> Bool {
   identical(@roster, earlier.roster) and every id in 0..@accounts.size {

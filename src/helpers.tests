@@ -2,7 +2,7 @@
 import graph
 import random
 import ./federation { Federation }
-import ./roster { Roster }
+import ./roster { Change, Roster }
 import ./simulation { Faults, Simulation }
 
 pub type Shape = tangled | long
@@ -58,6 +58,33 @@ fn long_roster(seed: Int) -> Roster {
 fn near_or_huge(edit rng: random.Rng, needed: Int) -> Size {
   if rng.below(4) == 0 { return (1 << 56) - 8 }  // This leaves room for the other founders.
   max(needed + rng.between(-2, 2), 1)
+}
+
+// The rosters that a few steps leave, one after another.
+pub fn random_history(given: Roster, seed: Int) -> List<Roster> {
+  var rng = random.stream(seed, 3), standing = copy given, history = List<Roster>()
+  for _ in 0..4 {
+    for _ in 0..rng.below(6) {
+      if random_change(standing, edit rng) is some(change) { standing.apply(change) }
+    }
+
+    history.push(standing)
+  }
+
+  history
+}
+
+fn random_change(given: Roster, edit rng: random.Rng) -> Change? {
+  count = given.members.size
+  (from, to) = (rng.below(count), rng.below(count))
+  member = given.members[from]
+  match rng.below(6) {
+    0 => :join("u{count}", "c{rng.below(8)}")
+    1 if member.is_founder() and given.total_supply() <= (1 << 56) - 3 =>
+      :raise(from, member.supply + rng.between(1, 3))
+    _ if from != to => :endorse(from, to, max(member.capacity(to), rng.between(1, 4)))
+    else => none
+  }
 }
 
 pub fn random_faults(seed: Int) -> Faults {

@@ -2,7 +2,7 @@
 //
 // Neighbors tell each other running totals, and not amounts. So a message that's repeated or late
 // changes nothing, and any later message makes up for a lost one.
-import ./roster { AccountId, Roster }
+import ./roster { AccountId, Member, Roster }
 
 // An account's end of its dealings with a neighbor. The two have one link, whichever of them
 // endorses the other, and even if both do.
@@ -59,6 +59,18 @@ pub fn Ledger.new(roster: Roster, owner: AccountId) -> Ledger {
   }
 
   Ledger { account_count: roster.members.size, supply: member.supply, held: member.supply, links }
+}
+
+// Takes on the owner's new supply and endorsements, and keeps the running totals.
+pub fn Ledger.revise(edit self, owner: Member, account_count: Size) {
+  require account_count >= @account_count, owner.supply >= @supply
+  require every peer, _ in owner.endorses { peer < account_count }
+  require every peer, link in @links { -link.inflow() <= owner.capacity(peer) }
+
+  var links = Map<AccountId, Link>()
+  for peer, link in @links { links[peer] = Link { ..link, capacity: 0 } }
+  for peer, capacity in owner.endorses { links[peer] = Link { ..link_in(@links, peer), capacity } }
+  self = Ledger { account_count, supply: owner.supply, held: @held + owner.supply - @supply, links }
 }
 
 pub fn Ledger.link(self, peer: AccountId) -> Link { link_in(@links, peer) }

@@ -42,6 +42,7 @@ pub fn trace_line(roster: Roster, round: Int, event: Event) -> Text {
     :recognized(editor) => "{roster.address(editor)} is recognized"
     :crashed(community) => "node {community} crashes"
     :restarted(community) => "node {community} restarts"
+    :step_begins(name) => "step {name} begins"
   }
 
   "round {round}: {description}\n"

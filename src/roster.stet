@@ -12,6 +12,9 @@ pub data Member {
 
 pub fn Member.is_founder(self) -> Bool { @supply > 0 }
 
+// Returns 0 if it doesn't endorse that account.
+pub fn Member.capacity(self, to: AccountId) -> Size { @endorses.get(to) else 0 }
+
 pub type Roster { pub readonly members: List<Member> = [] }
   claim every member in @members {
     every to, _ in member.endorses { to < @members.size }
@@ -59,7 +62,7 @@ pub fn Roster.apply(edit self, change: Change) {
 pub fn Roster.capacity(self, from: AccountId, to: AccountId) -> Size {
   require from < @members.size
 
-  @members[from].endorses.get(to) else 0
+  @members[from].capacity(to)
 }
 
 pub fn Roster.ids(self) -> List<AccountId> { List.filled_by(@members.size, id => AccountId(id)) }

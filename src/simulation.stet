@@ -33,6 +33,7 @@ pub type Simulation {
   faults: Faults,
   rng: random.Rng,
   crashes_left: Size,
+  has_started: Bool = false,
   down: List<Size> = [],  // The positions of the nodes that have crashed and not yet restarted.
 }
   // Each community has one node, which is given the statements for its accounts.
@@ -45,12 +46,25 @@ pub type Simulation {
 
   claim every node in @nodes { node.is_caught_up(@gate) }
 
-  // No step, and no whole run, changes the roster or undoes a recognition.
-  claim every method { @state().follows((old self).state()) }
+  // No round, and no whole run, changes the roster or undoes a recognition.
+  claim every method except [follow, revise] { @state().follows((old self).state()) }
 
 pub fn Simulation.new(take roster: Roster, faults: Faults) -> Simulation {
   claim identical(result.state().roster, old roster)
 
+  (nodes, hosts) = nodes_for(roster)
+  Simulation {
+    gate: Gate.new(Federation.new(roster)),
+    nodes,
+    hosts,
+    faults,
+    rng: random.new(faults.seed),
+    crashes_left: faults.restarts,
+  }
+}
+
+// Makes a node for each community, and gives the position of each account's node.
+fn nodes_for(roster: Roster) -> (List<Node>, List<Size>) {
   var nodes = List<Node>(), hosts = List.filled(roster.members.size, Size(0))
   communities = roster.ids().group_by(id => roster.members[id].community)
   for community, accounts in communities {
@@ -75,14 +89,7 @@ pub fn Simulation.new(take roster: Roster, faults: Faults) -> Simulation {
     nodes.push(Node.new(community, accounts))
   }
 
-  Simulation {
-    gate: Gate.new(Federation.new(roster)),
-    nodes,
-    hosts,
-    faults,
-    rng: random.new(faults.seed),
-    crashes_left: faults.restarts,
-  }
+  (nodes, hosts)
 }
 
 pub fn Simulation.state(self) -> read Federation { @gate.whole() }
@@ -97,6 +104,21 @@ pub fn Simulation.run<E>(edit self, watch: fn(Int, Event) fails E) {
   }
 }
 
+// Carries on from a finished run, until the nodes have settled on the roster that a step leaves.
+pub fn Simulation.follow<E>(edit self, name: Str, roster: Roster, watch: fn(Int, Event) fails E) {
+  watch(@round + 1, :step_begins(name))
+  @crashes_left = @faults.restarts
+  @revise(roster)
+  @run(watch)
+}
+
+// An idle node remembers nothing outside its accounts, so the nodes can be made afresh.
+fn Simulation.revise(edit self, roster: Roster) {
+  (@nodes, @hosts) = nodes_for(roster)
+  @gate.whole().revise(roster)
+  @has_started = false
+}
+
 fn Simulation.is_finished(self) -> Bool {
   @state().in_flight.is_empty() and not @can_crash() and @nodes.all(node => node.is_idle())
 }
@@ -106,7 +128,8 @@ fn Simulation.can_crash(self) -> Bool { @crashes_left > 0 and not @nodes.is_empt
 fn Simulation.run_round(edit self) -> List<Event> {
   var events = List<Event>()
   @round += 1
-  if @round == 1 {
+  if not @has_started {
+    @has_started = true
     for edit node in @nodes { node.start(edit @gate, edit events) }
   } else {
     sent_earlier = @state().in_flight.size

@@ -1,4 +1,4 @@
-import ./helpers { Shape, most_recognizable, random_faults, random_roster, settle }
+import ./helpers { Shape, most_recognizable, random_faults, random_history, random_roster, settle }
 import ./roster { AccountId }
 import ./roster_file
 
@@ -95,6 +95,7 @@ test "the events tell of each recognition once, and of every crash" (shape: Shap
         expect community != given.members[from].community or down.has(community)
       }
       :duplicated(from, to) => expect given.members[from].community != given.members[to].community
+      :step_begins(_) => panic("a run has no steps")
     }
   })
 
@@ -144,4 +145,30 @@ test "every message takes a round at least, and just one within a community" (
     // The rest are from earlier rounds.
     expect waiting.all(((from, to)) => given.members[from].community != given.members[to].community)
   }
+}
+
+fn started(given: Roster, faults: Faults) -> Simulation {
+  var run = Simulation.new(given, faults)
+  run.run((_, _) => {})
+  run
+}
+
+test "after each step, as many are recognized as any routing allows" (shape: Shape, seed: Int) {
+  (given, faults) = (random_roster(shape, seed), random_faults(seed))
+  var run = started(given, faults)
+  for at, next in random_history(given, seed) {
+    run.follow("next", next, (_, _) => {})
+    state = run.state()
+    expect recognized_count(state) == most_recognizable(next)
+    expect state.accounts.sum(holder => holder.ledger.held) == next.total_supply()
+    expect state.accounts.all(holder => holder.ledger.held <= max(holder.ledger.supply, 1))
+    expect run.totals.restarts == (at + 2) * faults.restarts
+  }
+}
+
+test "a step can bring the first accounts" {
+  var run = started(Roster.new(), Faults { restarts: 3 })
+  run.follow("empty", Roster.new(), (_, _) => {})
+  run.follow("first", roster_file.parse("endorse ada@en bob@de 1"), (_, _) => {})
+  expect run.nodes.size == 2 and run.totals.restarts == 3
 }
