@@ -6,6 +6,8 @@
 // units on rises until it can, which may send them back to be routed another way. No account stands
 // more than one step above a neighbor that it has room to send to. So when a founder has risen
 // higher than any route is long, nobody in need is within its reach, and it takes its units back.
+part recall
+
 import ./ledger { Ledger }
 import ./roster { AccountId, Member, Roster }
 
@@ -17,12 +19,20 @@ pub data Statement {
   received: Size,
   height: Size,
   wants_reply: Bool,
+  asked: Size = 0,  // What the sender wants `received` to reach, by a recall.
+  owed: Size = 0,   // What it knows that `sent` has to reach.
 }
+
+// A step takes every account through these in turn. A run has only the last.
+pub type Stage =
+  | recalling  // Units come back from the endorsements that were withdrawn or lowered.
+  | open       // Spare units go to anyone in need.
 
 pub type Action =
   | push(units: Size)       // Sends units along an endorsement.
   | give_back(units: Size)  // Returns units that it couldn't place.
   | refuse(units: Size)     // Returns at once units that were sent uphill.
+  | recall(units: Size)     // Asks for units back.
   | confirm                 // Answers a neighbor.
   | repeat                  // Asks again for an answer.
 
@@ -38,8 +48,8 @@ pub spec fn asks(notices: [Notice], peer: AccountId) -> Bool {
   any notice in notices { notice.to == peer and notice.action.wants_reply() }
 }
 
-// The most that a neighbor has reported. Both only grow, so an old value is a safe underestimate.
-data Heard { height: Size = 0, received: Size = 0 }
+// The most that a neighbor has reported. These only grow, so an old value is a safe underestimate.
+data Heard { height: Size = 0, received: Size = 0, owed: Size = 0 }
 
 // What a restart wipes.
 data Memory {
@@ -53,6 +63,8 @@ pub type Account {
   pub readonly ledger: Ledger,
   pub readonly ceiling: Size,
   pub readonly height: Size = 0,
+  pub readonly stage: Stage = :open,
+  recalls: Recalls = Recalls {},
   memory: Memory = Memory {},
 }
   // An editor who still needs a unit is at the bottom.
@@ -84,6 +96,8 @@ pub fn Account.new(roster: Roster, id: AccountId, ceiling: Size) -> Account {
 // Takes on its own part of a new roster. The old heights don't measure the new routes, so every
 // account has to do this together, while no statement is in flight.
 pub fn Account.revise(edit self, owner: Member, account_count: Size, ceiling: Size) {
+  @write_off_debts()
+  @stage = :open
   @height = 0
   @memory = Memory {}
   @ceiling = ceiling
@@ -101,9 +115,10 @@ pub spec fn Account.heard_height(self, peer: AccountId) -> Size { @heard(peer).h
 // True if it has nothing that it should pass on.
 pub spec fn Account.is_at_rest(self) -> Bool { @spare_units() == 0 }
 
-// True until the neighbor is known to have every unit that was sent to it.
+// True until the neighbor is known to have every unit that was sent to it, and every recall.
 pub fn Account.awaits(self, peer: AccountId) -> Bool {
-  @heard(peer).received < @ledger.link(peer).sent
+  heard = @heard(peer)
+  heard.received < @ledger.link(peer).sent or heard.owed < @asked(peer)
 }
 
 pub fn Account.statement(self, to: AccountId, action: Action) -> Statement {
@@ -115,6 +130,8 @@ pub fn Account.statement(self, to: AccountId, action: Action) -> Statement {
     received: link.received,
     height: @height,
     wants_reply: action.wants_reply(),
+    asked: @asked(to),
+    owed: @owed(to),
   }
 }
 
@@ -161,7 +178,11 @@ pub fn Account.start(edit self) -> List<Notice> {
 
   @memory = Memory {}
   unconfirmed = @ledger.links.keys().filter(peer => @awaits(peer))
-  unconfirmed.map(to => Notice { to, action: :repeat }) + @pass_on_spare_units()
+  reminders = unconfirmed.map(to => {
+    Notice { to, action: if @expected(to) > 0 { :recall(@expected(to)) } else { :repeat } }
+  })
+
+  reminders + @pass_on_spare_units()
 }
 
 pub fn Account.receive(edit self, statement: Statement) -> List<Notice> {
@@ -202,6 +223,7 @@ pub fn Account.receive(edit self, statement: Statement) -> List<Notice> {
   @memory.heard[sender] = Heard {
     height: max(known.height, statement.height),
     received: max(known.received, statement.received),
+    owed: max(known.owed, statement.owed),
   }
 
   var notices = List<Notice>()
@@ -214,7 +236,13 @@ pub fn Account.receive(edit self, statement: Statement) -> List<Notice> {
     notices.push(Notice { to: sender, action: :refuse(units) })
   }
 
-  notices += @pass_on_spare_units()
+  if @stage is :recalling {
+    notices += @accept_recall(sender, statement.asked)
+    notices += @pay_debts()
+  } else {
+    notices += @pass_on_spare_units()
+  }
+
   if statement.wants_reply and not notices.any(notice => notice.to == sender) {
     notices.push(Notice { to: sender, action: :confirm })
   }
@@ -231,7 +259,10 @@ fn Account.units_to_keep(self) -> Size {
   if @height >= @ceiling { @ledger.supply } else { max(@ledger.supply - @ledger.account_count, 0) }
 }
 
-fn Account.spare_units(self) -> Size { max(@ledger.held - @units_to_keep(), 0) }
+// Recalled units stay with the endorser until the next stage.
+fn Account.spare_units(self) -> Size {
+  if @stage is :recalling { 0 } else { max(@ledger.held - @units_to_keep(), 0) }
+}
 
 fn Account.is_downhill(self, peer: AccountId) -> Bool {
   @ledger.link(peer).room() > 0 and @heard(peer).height < @height

@@ -93,3 +93,46 @@ test "a return and a push to the same neighbor are told apart" {
     Notice { to: cyd, action: :confirm },
   ]
 }
+
+fn recall_from_ada(asked: Size) -> Statement {
+  Statement { ..transfer(ada, bob, sent: 2, height: 0), asked }
+}
+
+// Bob has two of Ada's units, and has passed one to Cyd.
+fn middleman() -> Account {
+  var editor = open(bob)
+  _ = editor.receive(transfer(ada, bob, sent: 2, height: 1))
+  editor.begin_recall(Member { name: "bob", community: "de", endorses: Map.of_pairs([(cyd, 1)]) })
+  editor
+}
+
+test "an endorser recalls just what no longer fits, until the recall is confirmed" {
+  var founder = open(ada)
+  _ = founder.start()
+  endorses = Map<AccountId, Size>.of_pairs([(bob, 1), (cyd, 1)])
+  founder.begin_recall(Member { name: "ada", community: "en", supply: 3, endorses })
+  expect founder.start()
+    == [Notice { to: bob, action: :recall(1) }, Notice { to: cyd, action: :repeat }]
+
+  answer = Statement { from: bob, to: ada, sent: 0, received: 2, height: 0, wants_reply: false }
+  expect founder.receive(answer).is_empty() and founder.awaits(bob)
+  expect founder.receive(Statement { ..answer, owed: 1 }).is_empty() and not founder.awaits(bob)
+}
+
+test "an editor meets a recall with what they passed on, and keeps their own unit" {
+  var editor = middleman()
+  expect editor.receive(recall_from_ada(1))
+    == [Notice { to: cyd, action: :recall(1) }, Notice { to: ada, action: :confirm }]
+  expect editor.receive(recall_from_ada(1)) == [Notice { to: ada, action: :confirm }]
+  expect editor.receive(transfer(cyd, bob, sent: 1, height: 0))
+    == [Notice { to: ada, action: :give_back(1) }, Notice { to: cyd, action: :confirm }]
+  expect editor.is_recognized()
+}
+
+test "an editor gives up their own unit when all of theirs are recalled, and a crash forgets no debt" {
+  var editor = middleman()
+  expect editor.receive(recall_from_ada(2))
+    == [Notice { to: cyd, action: :recall(1) }, Notice { to: ada, action: :give_back(1) }]
+  _ = editor.start()
+  expect not editor.is_recognized() and editor.debts() == [(ada, 1)]
+}

@@ -7,6 +7,8 @@ pub type Event =
   | lost(from: AccountId, to: AccountId)
   | duplicated(from: AccountId, to: AccountId)
   | recognized(editor: AccountId)
+  | unrecognized(editor: AccountId)
+  | written_off(from: AccountId, to: AccountId, units: Size)
   | crashed(community: Text)
   | restarted(community: Text)
   | step_begins(name: Text)
@@ -19,6 +21,6 @@ pub fn Totals.add(edit self, event: Event) {
     :lost(_, _) => @lost += 1
     :duplicated(_, _) => @duplicated += 1
     :restarted(_) => @restarts += 1
-    :recognized(_) | :crashed(_) | :step_begins(_) => {}
+    :recognized(_) | :unrecognized(_) | :written_off(_, _, _) | :crashed(_) | :step_begins(_) => {}
   }
 }

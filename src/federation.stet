@@ -78,6 +78,14 @@ pub fn Federation.new(take roster: Roster) -> Federation {
   Federation { roster, accounts }
 }
 
+// Has each account recall what its own endorsements can't carry in a later roster. The old roster
+// stands until they have all settled.
+pub fn Federation.begin_recall(edit self, next: Roster) {
+  require @in_flight.is_empty(), next.members.size >= @accounts.size
+
+  for id, edit holder in @accounts { holder.begin_recall(next.members[id]) }
+}
+
 // Moves on to a later roster. Each account is told only its own supply and endorsements.
 pub fn Federation.revise(edit self, take roster: Roster) {
   require @in_flight.is_empty(), roster.members.size >= @accounts.size

@@ -74,8 +74,8 @@ pub fn Node.receive(edit self, edit gate: Gate, at: Size, edit events: List<Even
   id = gate.recipient(@community, at)
   was_recognized = gate.account(@community, id).is_recognized()
   notices = gate.deliver(@community, at)
-  if gate.account(@community, id).is_recognized() and not was_recognized {
-    events.push(:recognized(id))
+  if gate.account(@community, id).is_recognized() != was_recognized {
+    events.push(if was_recognized { :unrecognized(id) } else { :recognized(id) })
   }
 
   @post_all(edit gate, id, notices, edit events)

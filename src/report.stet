@@ -31,6 +31,7 @@ pub fn trace_line(roster: Roster, round: Int, event: Event) -> Text {
         :push(count) => "pushes {count} to"
         :give_back(count) => "returns {count} to"
         :refuse(count) => "refuses {count} from"
+        :recall(count) => "recalls {count} from"
         :confirm => "confirms to"
         :repeat => "repeats itself to"
       }
@@ -40,6 +41,9 @@ pub fn trace_line(roster: Roster, round: Int, event: Event) -> Text {
     :lost(from, to) => "a message is lost: {route(roster, [from, to])}"
     :duplicated(from, to) => "a message is duplicated: {route(roster, [from, to])}"
     :recognized(editor) => "{roster.address(editor)} is recognized"
+    :unrecognized(editor) => "{roster.address(editor)} loses recognition"
+    :written_off(from, to, count) =>
+      "a debt of {count} that went around a ring is written off: {route(roster, [from, to])}"
     :crashed(community) => "node {community} crashes"
     :restarted(community) => "node {community} restarts"
     :step_begins(name) => "step {name} begins"

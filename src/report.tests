@@ -37,6 +37,10 @@ test "each kind of event has its line in the trace" {
     :recognized(1),
     :crashed("de"),
     :restarted("de"),
+    :step_begins("march"),
+    :posted(0, 1, :recall(2)),
+    :unrecognized(1),
+    :written_off(1, 0, 4),
   ]
   expect events.map(event => trace_line(given, 7, event)).join("") == """
     round 7: ada@en pushes 3 to bob@de
@@ -49,6 +53,10 @@ test "each kind of event has its line in the trace" {
     round 7: bob@de is recognized
     round 7: node de crashes
     round 7: node de restarts
+    round 7: step march begins
+    round 7: ada@en recalls 2 from bob@de
+    round 7: bob@de loses recognition
+    round 7: a debt of 4 that went around a ring is written off: bob@de -> ada@en
 
     """
 }

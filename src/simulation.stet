@@ -47,7 +47,7 @@ pub type Simulation {
   claim every node in @nodes { node.is_caught_up(@gate) }
 
   // No round, and no whole run, changes the roster or undoes a recognition.
-  claim every method except [follow, revise] { @state().follows((old self).state()) }
+  claim every method except [follow, begin_recall, revise] { @state().follows((old self).state()) }
 
 pub fn Simulation.new(take roster: Roster, faults: Faults) -> Simulation {
   claim identical(result.state().roster, old roster)
@@ -108,19 +108,43 @@ pub fn Simulation.run<E>(edit self, watch: fn(Int, Event) fails E) {
 pub fn Simulation.follow<E>(edit self, name: Str, roster: Roster, watch: fn(Int, Event) fails E) {
   watch(@round + 1, :step_begins(name))
   @crashes_left = @faults.restarts
+  @begin_recall(roster)
+  @run_until_quiet(watch)
+  for holder in @state().accounts {
+    for (peer, units) in holder.debts() { watch(@round, :written_off(holder.id, peer, units)) }
+  }
+
   @revise(roster)
   @run(watch)
 }
 
-// An idle node remembers nothing outside its accounts, so the nodes can be made afresh.
+// The crashes that are left can fall in a later stage of the step.
+fn Simulation.run_until_quiet<E>(edit self, watch: fn(Int, Event) fails E) {
+  while not @is_quiet() {
+    for event in @run_round() { watch(@round, event) }
+  }
+}
+
+fn Simulation.begin_recall(edit self, roster: Roster) {
+  @gate.whole().begin_recall(roster)
+  @renew_nodes()
+}
+
 fn Simulation.revise(edit self, roster: Roster) {
-  (@nodes, @hosts) = nodes_for(roster)
   @gate.whole().revise(roster)
+  @renew_nodes()
+}
+
+// An idle node remembers nothing outside its accounts, so the nodes can be made afresh.
+fn Simulation.renew_nodes(edit self) {
+  (@nodes, @hosts) = nodes_for(@state().roster)
   @has_started = false
 }
 
-fn Simulation.is_finished(self) -> Bool {
-  @state().in_flight.is_empty() and not @can_crash() and @nodes.all(node => node.is_idle())
+fn Simulation.is_finished(self) -> Bool { not @can_crash() and @is_quiet() }
+
+fn Simulation.is_quiet(self) -> Bool {
+  @state().in_flight.is_empty() and @nodes.all(node => node.is_idle())
 }
 
 fn Simulation.can_crash(self) -> Bool { @crashes_left > 0 and not @nodes.is_empty() }

@@ -1,3 +1,4 @@
+import graph
 import ./helpers { Shape, most_recognizable, random_faults, random_history, random_roster, settle }
 import ./roster { AccountId }
 import ./roster_file
@@ -95,7 +96,7 @@ test "the events tell of each recognition once, and of every crash" (shape: Shap
         expect community != given.members[from].community or down.has(community)
       }
       :duplicated(from, to) => expect given.members[from].community != given.members[to].community
-      :step_begins(_) => panic("a run has no steps")
+      :step_begins(_) | :unrecognized(_) | :written_off(_, _, _) => panic("a run has no steps")
     }
   })
 
@@ -171,4 +172,67 @@ test "a step can bring the first accounts" {
   run.follow("empty", Roster.new(), (_, _) => {})
   run.follow("first", roster_file.parse("endorse ada@en bob@de 1"), (_, _) => {})
   expect run.nodes.size == 2 and run.totals.restarts == 3
+}
+
+// Those that carried units lead to, from an endorsement that carries some and that `next` lowers.
+fn downstream(before: Federation, next: Roster) -> Set<AccountId> {
+  ids = before.roster.ids()
+  cut_off = ids.filter(to => ids.any(from => {
+    before.carried(from, to) > 0 and next.capacity(from, to) < before.roster.capacity(from, to)
+  }))
+
+  graph.reachable(cut_off, from => ids.filter(to => before.carried(from, to) > 0))
+}
+
+test "only editors whose units a step took away lose recognition, even for a moment" (
+  shape: Shape,
+  seed: Int,
+) {
+  given = random_roster(shape, seed)
+  var run = started(given, random_faults(seed))
+  for next in random_history(given, seed) {
+    at_risk = downstream(run.state(), next)
+    var announced = Set.of(recognized_in(run.state()))
+    run.follow("next", next, (_, event) => {
+      if event is :recognized(id) { expect announced.add(id) }
+      if event is :unrecognized(id) { expect announced.swap_remove(id) and at_risk.has(id) }
+    })
+
+    expect announced == Set.of(recognized_in(run.state()))
+  }
+}
+
+fn recognized_in(state: Federation) -> List<AccountId> {
+  state.roster.ids().filter(id => state.accounts[id].is_recognized())
+}
+
+test "units that only went around a ring are written off" {
+  given = roster_file.parse("""
+    founder ada@en 9
+    endorse ada@en bob@de 9
+    endorse bob@de cyd@fr 9
+    endorse cyd@fr dov@es 9
+    endorse dov@es bob@de 9
+    """)
+  var next = copy given, written_off = 0
+  next.apply(:withdraw(0, 1))
+  for seed in 0..10 {
+    var run = started(given, random_faults(seed))
+    circling = run.state().carried(3, 1)
+    var debts = List<Event>()
+    run.follow("next", next, (_, event) => if event is :written_off(_, _, _) { debts.push(event) })
+    expect debts
+      == if circling == 0 {
+        []
+      } else {
+        [:written_off(1, 3, circling), :written_off(2, 1, circling), :written_off(3, 2, circling)]
+      }
+
+    expect run.state().accounts[0].ledger.held == 9
+    expect run.state().accounts
+      .all(holder => holder.ledger.links.all((_, link) => link.inflow() == 0))
+    written_off += circling
+  }
+
+  expect written_off > 0
 }

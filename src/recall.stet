@@ -1,0 +1,100 @@
+// How an account gets units back when an endorsement is withdrawn or lowered.
+//
+// The endorser recalls what no longer fits. An account that can't spare what's recalled from it
+// recalls the rest from those that it passed units to. An editor gives up their own unit last, so
+// units never pass through an editor who isn't recognized. No units are pushed meanwhile.
+part of account
+
+// Recalls are running totals too, so they can be lost, repeated and reordered as transfers can.
+data Recalls {
+  asked: Map<AccountId, Size> = Map(),  // What the total received from a neighbor has to reach.
+  owed: Map<AccountId, Size> = Map(),   // What the total sent to a neighbor has to reach.
+  left: Int = 0,                        // The units that it will hold once all of them are met.
+}
+
+pub fn Account.asked(self, peer: AccountId) -> Size { @recalls.asked.get(peer) else 0 }
+
+pub fn Account.owed(self, peer: AccountId) -> Size { @recalls.owed.get(peer) else 0 }
+
+// The units that it has yet to return to each neighbor that's waiting for some.
+pub fn Account.debts(self) -> List<(AccountId, Size)> {
+  @recalls.owed.keys().map(peer => (peer, @debt(peer))).filter(((_, units)) => units > 0)
+}
+
+// Recalls whatever its endorsements carry beyond the capacities that `owner` now gives them. Every
+// account has to do this together, while no statement is in flight.
+pub fn Account.begin_recall(edit self, owner: Member) {
+  @stage = :recalling
+  @height = 0
+  @memory = Memory {}
+  @recalls = Recalls { left: @ledger.held }
+  for peer in @ledger.links.keys() {
+    excess = @unrecalled(peer) - owner.capacity(peer)
+    if excess > 0 { @recall(peer, excess) }
+  }
+}
+
+fn Account.debt(self, peer: AccountId) -> Size { max(@owed(peer) - @ledger.link(peer).sent, 0) }
+
+// The units that it has recalled from the neighbor, and that haven't arrived.
+fn Account.expected(self, peer: AccountId) -> Size {
+  max(@asked(peer) - @ledger.link(peer).received, 0)
+}
+
+// The units that it has passed to the neighbor, and hasn't asked for.
+fn Account.unrecalled(self, peer: AccountId) -> Int {
+  -@ledger.link(peer).inflow() - @expected(peer)
+}
+
+fn Account.recall(edit self, peer: AccountId, units: Size) {
+  @recalls.asked[peer] = @ledger.link(peer).received + @expected(peer) + units
+  @recalls.left += units
+}
+
+// Takes in whatever is new in a neighbor's recall, and passes on what it can't meet itself.
+fn Account.accept_recall(edit self, from: AccountId, total: Size) -> List<Notice> {
+  var notices = List<Notice>()
+  if total <= @owed(from) { return notices }
+  earlier_debt = @debt(from)
+  @recalls.owed[from] = total
+  @recalls.left -= @debt(from) - earlier_debt
+
+  for peer in @ledger.links.keys() {
+    shortfall = @own_use() - @recalls.left
+    if shortfall <= 0 { break }
+    units = min(shortfall, @unrecalled(peer))
+    if units <= 0 { continue }
+    @recall(peer, units)
+    notices.push(Notice { to: peer, action: :recall(units) })
+  }
+
+  notices
+}
+
+fn Account.own_use(self) -> Size {
+  if @ledger.supply == 0 { 1 } else { 0 }
+}
+
+fn Account.pay_debts(edit self) -> List<Notice> {
+  var notices = List<Notice>()
+  kept = min(@own_use(), @recalls.left)
+  for peer in @recalls.owed.keys() {
+    units = min(@debt(peer), @ledger.held - kept)
+    if units <= 0 { continue }
+    @ledger.send(peer, units)
+    notices.push(Notice { to: peer, action: :give_back(units) })
+  }
+
+  notices
+}
+
+// Units that only went around a ring of endorsements are in the books, but nobody holds them, so
+// recalling them leaves each account in the ring waiting for the next. Once all have settled, none
+// owes more than it expects, and so each owes exactly that. The two cancel out.
+fn Account.write_off_debts(edit self) {
+  held = @ledger.held
+  for peer, total in @recalls.asked { _ = @ledger.receive(peer, total) }
+  for peer in @recalls.owed.keys() { @ledger.send(peer, @debt(peer)) }
+  if @ledger.held != held { panic("a debt that outlasts the recall is part of a ring") }
+  @recalls = Recalls {}
+}
