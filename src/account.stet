@@ -26,6 +26,7 @@ pub data Statement {
 // A step takes every account through these in turn. A run has only the last.
 pub type Stage =
   | recalling  // Units come back from the endorsements that were withdrawn or lowered.
+  | restoring  // Spare units go only to and through founders and those who were recognized.
   | open       // Spare units go to anyone in need.
 
 pub type Action =
@@ -64,11 +65,15 @@ pub type Account {
   pub readonly ceiling: Size,
   pub readonly height: Size = 0,
   pub readonly stage: Stage = :open,
+  pub readonly is_waiting: Bool = false,  // True of those whom the restoring stage leaves out.
   recalls: Recalls = Recalls {},
   memory: Memory = Memory {},
 }
-  // An editor who still needs a unit is at the bottom.
-  claim @ledger.supply > 0 or @ledger.held > 0 or @height == 0
+  // An editor who still needs a unit is at the bottom, unless they're waiting.
+  claim @ledger.supply > 0 or @ledger.held > 0 or @height == 0 or @is_waiting
+
+// An editor who's waiting stands above everyone, and so refuses any unit, and isn't offered more.
+const waiting_height = 1 << 55
 
 // A height that no account reaches while it has a route to an editor in need. The shortest route
 // passes only founders and recognized editors, so a crowd of fakes can't raise this past the
@@ -95,10 +100,11 @@ pub fn Account.new(roster: Roster, id: AccountId, ceiling: Size) -> Account {
 
 // Takes on its own part of a new roster. The old heights don't measure the new routes, so every
 // account has to do this together, while no statement is in flight.
-pub fn Account.revise(edit self, owner: Member, account_count: Size, ceiling: Size) {
+pub fn Account.revise(edit self, owner: Member, account_count: Size, ceiling: Size, stage: Stage) {
+  @is_waiting = stage is :restoring and @ledger.supply == 0 and not @recalls.was_recognized
   @write_off_debts()
-  @stage = :open
-  @height = 0
+  @stage = stage
+  @height = if @is_waiting { waiting_height } else { 0 }
   @memory = Memory {}
   @ceiling = ceiling
   @ledger.revise(owner, account_count)

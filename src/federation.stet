@@ -1,6 +1,6 @@
 // All the accounts, and the statements in flight between them. Its methods are all that can happen
 // to those, so its claims hold for any order of deliveries, losses, duplicates and restarts.
-import ./account { Account, Action, Notice, Statement }
+import ./account { Account, Action, Notice, Stage, Statement }
 import ./ledger { Link }
 import ./roster { AccountId, Roster }
 
@@ -87,15 +87,15 @@ pub fn Federation.begin_recall(edit self, next: Roster) {
 }
 
 // Moves on to a later roster. Each account is told only its own supply and endorsements.
-pub fn Federation.revise(edit self, take roster: Roster) {
+pub fn Federation.revise(edit self, take roster: Roster, stage: Stage) {
   require @in_flight.is_empty(), roster.members.size >= @accounts.size
 
   ceiling = account.ceiling(roster)
+  for id in @accounts.size..roster.members.size { @accounts.push(Account.new(roster, id, ceiling)) }
   for id, edit holder in @accounts {
-    holder.revise(roster.members[id], roster.members.size, ceiling)
+    holder.revise(roster.members[id], roster.members.size, ceiling, stage)
   }
 
-  for id in @accounts.size..roster.members.size { @accounts.push(Account.new(roster, id, ceiling)) }
   @roster = roster
 }
 

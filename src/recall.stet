@@ -10,6 +10,7 @@ data Recalls {
   asked: Map<AccountId, Size> = Map(),  // What the total received from a neighbor has to reach.
   owed: Map<AccountId, Size> = Map(),   // What the total sent to a neighbor has to reach.
   left: Int = 0,                        // The units that it will hold once all of them are met.
+  was_recognized: Bool = false,         // When the step began.
 }
 
 pub fn Account.asked(self, peer: AccountId) -> Size { @recalls.asked.get(peer) else 0 }
@@ -27,7 +28,7 @@ pub fn Account.begin_recall(edit self, owner: Member) {
   @stage = :recalling
   @height = 0
   @memory = Memory {}
-  @recalls = Recalls { left: @ledger.held }
+  @recalls = Recalls { left: @ledger.held, was_recognized: @is_recognized() }
   for peer in @ledger.links.keys() {
     excess = @unrecalled(peer) - owner.capacity(peer)
     if excess > 0 { @recall(peer, excess) }

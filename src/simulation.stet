@@ -1,6 +1,7 @@
 // Runs a node for each community on an unreliable network, a round at a time. A seed decides every
 // fault, so a run can be repeated exactly.
 import random
+import ./account { Stage }
 import ./event { Event, Totals }
 import ./federation { Federation }
 import ./gate { Gate }
@@ -114,7 +115,9 @@ pub fn Simulation.follow<E>(edit self, name: Str, roster: Roster, watch: fn(Int,
     for (peer, units) in holder.debts() { watch(@round, :written_off(holder.id, peer, units)) }
   }
 
-  @revise(roster)
+  @revise(roster, :restoring)
+  @run_until_quiet(watch)
+  @revise(roster, :open)
   @run(watch)
 }
 
@@ -130,8 +133,8 @@ fn Simulation.begin_recall(edit self, roster: Roster) {
   @renew_nodes()
 }
 
-fn Simulation.revise(edit self, roster: Roster) {
-  @gate.whole().revise(roster)
+fn Simulation.revise(edit self, roster: Roster, stage: Stage) {
+  @gate.whole().revise(roster, stage)
   @renew_nodes()
 }
 

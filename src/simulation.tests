@@ -1,6 +1,6 @@
 import graph
 import ./helpers { Shape, most_recognizable, random_faults, random_history, random_roster, settle }
-import ./roster { AccountId }
+import ./roster { AccountId, Change }
 import ./roster_file
 
 fn recognized_count(state: Federation) -> Int {
@@ -235,4 +235,62 @@ test "units that only went around a ring are written off" {
   }
 
   expect written_off > 0
+}
+
+// The roster without the endorsements of, or by, any other editors than these.
+fn among(given: Roster, editors: [AccountId]) -> Roster {
+  var smaller = copy given
+  for from, member in given.members {
+    for to, _ in member.endorses {
+      if [from, to].any(id => given.members[id].supply == 0 and not editors.has(id)) {
+        smaller.apply(:withdraw(from, to))
+      }
+    }
+  }
+
+  smaller
+}
+
+test "those who were recognized come first" (shape: Shape, seed: Int) {
+  given = random_roster(shape, seed)
+  var run = started(given, random_faults(seed))
+  for next in random_history(given, seed) {
+    earlier = recognized_in(run.state())
+    run.follow("next", next, (_, _) => {})
+    kept = recognized_in(run.state()).count(id => earlier.has(id))
+    expect kept >= most_recognizable(among(next, earlier))
+  }
+}
+
+test "a unit goes the long way to its old holder, and not to a newcomer who's nearer" {
+  given = roster_file.parse("""
+    founder ada@en 3
+    endorse ada@en bob@de 2
+    endorse bob@de cyd@fr 1
+    endorse ada@en dov@es 1
+    """)
+  var next = copy given, run = started(given, random_faults(each(0..20)))
+  changes: List<Change> = [
+    :join("eve", "en"),
+    :withdraw(0, 3),
+    :endorse(0, 4, 9),
+    :endorse(0, 1, 3),
+    :endorse(1, 2, 2),
+    :endorse(2, 3, 1),
+  ]
+  for change in changes { next.apply(change) }
+  run.follow("next", next, (_, event) => expect event != :recognized(4))
+  expect recognized_in(run.state()) == [1, 2, 3]
+}
+
+test "units pass only through founders and recognized editors" (shape: Shape, seed: Int) {
+  given = random_roster(shape, seed)
+  var run = started(given, random_faults(seed))
+  for next in random_history(given, seed) {
+    run.follow("next", next, (_, _) => {})
+    trusted = among(next, recognized_in(run.state()))
+    for from in next.ids() {
+      expect next.ids().all(to => run.state().carried(from, to) <= trusted.capacity(from, to))
+    }
+  }
 }
