@@ -150,6 +150,11 @@ pub fn Federation.discard(edit self, at: Size) {
   _ = @in_flight.swap_remove(at)
 }
 
+// In order of first mention.
+pub fn Federation.recognized(self) -> List<AccountId> {
+  @roster.ids().filter(id => @accounts[id].is_recognized())
+}
+
 pub fn Federation.link(self, owner: AccountId, peer: AccountId) -> Link {
   require owner < @accounts.size
 

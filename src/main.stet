@@ -11,6 +11,8 @@ import ./simulation { Delay, Faults, Percent, Simulation }
 type Command =
   // negotiate over the endorsements in a file, or - for standard input
   | run(file: cli.FileOrDash, RunOptions)
+  // settle a roster, and then follow the steps in a file of changes
+  | follow(roster: cli.FileOrDash, changes: cli.FileOrDash, RunOptions)
   | invent(Plan)  // print made-up endorsements, with a crowd of fakes
 
 data RunOptions {
@@ -18,29 +20,75 @@ data RunOptions {
   loss: Percent = 20,       // percent of messages between nodes that are lost
   duplicates: Percent = 5,  // percent that are delivered again
   delay: Delay = 3,         // average rounds that a message takes
-  restarts: Size = 3,       // how many crashes there are in all
+  restarts: Size = 3,       // how many crashes there are in a run, and in each step
   trace: Bool,              // print each event before the outcome
 }
 
 Command is cli.Cli
 RunOptions is cli.Cli
 
+fn RunOptions.faults(self) -> Faults {
+  RunOptions { seed, loss, duplicates, delay, restarts, .. } = self
+  Faults { seed, loss, duplicates, delay, restarts }
+}
+
+fn read(file: cli.FileOrDash) -> List<u8> { io.reader_or_stdin(file.path()).read_all() }
+
 fn run(file: cli.FileOrDash, options: RunOptions) {
   // The outcome is that of the roster that was read.
   claim before report.outcome(finished) {
-    last roster_file.parse returned parsed and identical(finished.state().roster, parsed)
+    last roster_file.parse returned parsed and identical(finished.roster, parsed)
   }
 
-  given = roster_file.parse(io.reader_or_stdin(file.path()).read_all())
-  RunOptions { seed, loss, duplicates, delay, restarts, .. } = options
-  var network = Simulation.new(given, Faults { seed, loss, duplicates, delay, restarts })
+  given = roster_file.parse(read(file))
+  var network = Simulation.new(given, options.faults())
   io.with_stdout(print => {
     network.run((round, event) => {
       if options.trace { print(report.trace_line(given, round, event)) }
     })
 
     if options.trace { print("\n") }
-    print(report.outcome(network))
+    print(report.outcome(network.state()) + report.network(network))
+  })
+}
+
+type BadFile { name: Text, line: BadLine }
+
+fn bad_file(file: cli.FileOrDash, line: BadLine) -> BadFile {
+  BadFile { name: if file.path() is none { "standard input" } else { file.text() }, line }
+}
+
+fn follow(roster: cli.FileOrDash, changes: cli.FileOrDash, options: RunOptions) {
+  if roster.path() is none and changes.path() is none {
+    fail cli.invalid("vouch", "only one of ROSTER and CHANGES can be -")
+  }
+
+  (roster_text, changes_text) = (read(roster), read(changes))
+  var standing = roster_file.parse(roster_text) catch line { fail bad_file(roster, line) }
+  steps = roster_file.parse_changes(standing, changes_text) catch line {
+    fail bad_file(changes, line)
+  }
+
+  var network = Simulation.new(standing, options.faults())
+  io.with_stdout(print => {
+    network.run((round, event) => {
+      if options.trace { print(report.trace_line(standing, round, event)) }
+    })
+
+    var summary = report.start(network.state())
+    for step in steps {
+      earlier = network.state().recognized()
+      for change in step.changes { standing.apply(change) }
+      network.follow(step.name, standing, (round, event) => {
+        if options.trace { print(report.trace_line(standing, round, event)) }
+      })
+
+      summary += report.step(step.name, earlier, network.state())
+    }
+
+    if options.trace { print("\n") }
+    print("{summary}\n{report.outcome(network.state())}")
+    if options.trace { print(report.network(network)) }
   })
 }
 
@@ -48,8 +96,9 @@ fn main() -> u8 {
   command = cli.read<Command>("vouch") catch e { return cli.report(e) }
   perform(command) catch e {
     return match e {
-      BadLine(bad) =>
-        io.report(1, "vouch: line {bad.number}: {system.unquoted_line(bad.problem.message)}")
+      BadLine(bad) => io.report(1, "vouch: {system.unquoted_line(bad.text())}")
+      BadFile(bad) => io.report(1, "vouch: {system.unquoted_line("{bad.name}: {bad.line.text()}")}")
+      cli.Error(usage) => cli.report(usage)
       io.Error(reason) => io.report(2, "vouch: {reason}")
     }
   }
@@ -60,6 +109,7 @@ fn main() -> u8 {
 fn perform(command: Command) {
   match command {
     :run(file, options) => run(file, options)
+    :follow(roster, changes, options) => follow(roster, changes, options)
     :invent(plan) => io.with_stdout(print => print(roster_file.format(invent(plan))))
   }
 }

@@ -1,5 +1,5 @@
 // These run the real command on a simulated machine.
-import server/scenarios { CommandResult, run_command }
+import server/scenarios { CommandResult, run_command, write_file }
 
 const careless: Str = embed "../examples/careless.txt"
 
@@ -84,4 +84,315 @@ test "invented endorsements can be run" with scenarios {
     expect run_command("run -", input: invented.stdout).stdout
       .starts_with("Recognized 3 of 30 editors\n")
   })
+}
+
+fn run_with_files(command: Str, roster: Str, changes: Str, input: Str = "") -> CommandResult {
+  var ended = CommandResult {}
+  with_tool(() => {
+    write_file("roster.txt", roster)
+    write_file("changes.txt", changes)
+    ended = run_command(command, input: input)
+  })
+
+  ended
+}
+
+test "a withdrawal frees units for an editor who was waiting" with scenarios {
+  roster = """
+    founder ada@en 3
+    endorse ada@en chloe@fr 3
+    endorse chloe@fr mallory@fr 2
+    endorse mallory@fr sock1@fr 100
+    """
+  changes = """
+    step february
+    endorse ada@en dev@en 1
+
+    step march  # Chloe thinks again
+    withdraw chloe@fr mallory@fr
+    """
+  expected = """
+    Start: 3 of 3 recognized
+    Step february: 3 of 4 recognized
+    Step march: 2 of 4 recognized
+      gained: dev@en
+      lost: mallory@fr (no chain)
+      lost: sock1@fr (no chain)
+
+    Recognized 2 of 4 editors
+      chloe@fr: ada@en -> chloe@fr
+      dev@en: ada@en -> dev@en
+
+    Excluded, with no chain of endorsements from a founder
+      mallory@fr
+      sock1@fr
+
+    Units: 3 supplied, 2 used, 1 left with founders
+
+    """
+  expect run_with_files("follow roster.txt changes.txt", roster, changes)
+    == CommandResult { stdout: expected }
+}
+
+test "an editor who's rerouted comes before one who was waiting" with scenarios {
+  roster = """
+    founder ada@en 2
+    endorse ada@en bob@de 2
+    endorse ada@en carl@fr 1
+    """
+  changes = """
+    step one
+    endorse ada@en dev@en 1
+    step two
+    withdraw ada@en carl@fr
+    endorse bob@de carl@fr 1
+    """
+  expected = """
+    Start: 2 of 2 recognized
+    Step one: 2 of 3 recognized
+    Step two: 2 of 3 recognized
+
+    Recognized 2 of 3 editors
+      bob@de: ada@en -> bob@de
+      carl@fr: ada@en -> bob@de -> carl@fr
+
+    Bottleneck: 2 units for 3 editors
+      spent founder: ada@en, supply 2
+      recognized: bob@de, carl@fr
+      excluded: dev@en
+
+    Units: 2 supplied, 2 used, 0 left with founders
+
+    """
+  expect run_with_files(
+    "follow roster.txt changes.txt --seed 7 --loss 60 --duplicates 30 --delay 5 --restarts 20",
+    roster,
+    changes,
+  ) == CommandResult { stdout: expected }
+}
+
+test "an editor whose chain stands isn't unseated by one whose chain was withdrawn" with scenarios {
+  roster = """
+    founder ada@en 1
+    founder bruno@de 1
+    endorse ada@en carl@de 1
+    endorse bruno@de emil@ja 1
+    """
+  changes = """
+    step one
+    endorse bruno@de carl@de 1
+    step two
+    withdraw ada@en carl@de
+    """
+  expected = """
+    Start: 2 of 2 recognized
+    Step one: 2 of 2 recognized
+    Step two: 1 of 2 recognized
+      lost: carl@de (bottleneck)
+
+    Recognized 1 of 2 editors
+      emil@ja: bruno@de -> emil@ja
+
+    Bottleneck: 1 unit for 2 editors
+      spent founder: bruno@de, supply 1
+      recognized: emil@ja
+      excluded: carl@de
+
+    Units: 2 supplied, 1 used, 1 left with founders
+
+    """
+  expect run_with_files("follow roster.txt changes.txt", roster, changes)
+    == CommandResult { stdout: expected }
+}
+
+test "a lowered endorsement loses the farthest editors first" with scenarios {
+  roster = """
+    founder ada@en 5
+    endorse ada@en bob@de 3
+    endorse bob@de carl@fr 2
+    endorse carl@fr dev@en 1
+    """
+  changes = """
+    step lower
+    endorse ada@en bob@de 1
+    step quiet
+    step restore
+    endorse ada@en bob@de 2
+    """
+  expected = """
+    Start: 3 of 3 recognized
+    Step lower: 1 of 3 recognized
+      lost: carl@fr (bottleneck)
+      lost: dev@en (bottleneck)
+    Step quiet: 1 of 3 recognized
+    Step restore: 2 of 3 recognized
+      gained: carl@fr
+
+    Recognized 2 of 3 editors
+      bob@de: ada@en -> bob@de
+      carl@fr: ada@en -> bob@de -> carl@fr
+
+    Bottleneck: 2 units for 3 editors
+      full endorsement: ada@en -> bob@de, capacity 2
+      recognized: bob@de, carl@fr
+      excluded: dev@en
+
+    Units: 5 supplied, 2 used, 3 left with founders
+
+    """
+  expect run_with_files("follow roster.txt -", roster, "", input: changes)
+    == CommandResult { stdout: expected }
+}
+
+test "a raise admits more, and a withdrawal empties a ring" with scenarios {
+  roster = """
+    founder ada@en 1
+    endorse ada@en mallory@fr 3
+    endorse mallory@fr sock2@de 100
+    endorse sock2@de sock1@en 100
+    endorse sock1@en mallory@fr 100
+    """
+  changes = """
+    step 2027-01
+    founder ada@en 4
+    editor hana@ja
+    step 2027-02
+    withdraw ada@en mallory@fr
+    """
+  expected = """
+    Start: 1 of 3 recognized
+    Step 2027-01: 3 of 4 recognized
+      gained: sock2@de
+      gained: sock1@en
+    Step 2027-02: 0 of 4 recognized
+      lost: mallory@fr (no chain)
+      lost: sock2@de (no chain)
+      lost: sock1@en (no chain)
+
+    Recognized 0 of 4 editors
+
+    Excluded, with no chain of endorsements from a founder
+      mallory@fr
+      sock2@de
+      sock1@en
+      hana@ja
+
+    Units: 4 supplied, 0 used, 4 left with founders
+
+    """
+  expect run_with_files(
+    "follow roster.txt changes.txt --loss 50 --duplicates 50 --restarts 10",
+    roster,
+    changes,
+  ) == CommandResult { stdout: expected }
+}
+
+test "a chain can't pass through an editor who isn't recognized" with scenarios {
+  roster = """
+    founder ada@en 1
+    endorse ada@en carl@fr 1
+    """
+  changes = """
+    step swap
+    withdraw ada@en carl@fr
+    endorse ada@en bob@de 1
+    endorse bob@de carl@fr 1
+    """
+  expected = """
+    Start: 1 of 1 recognized
+    Step swap: 1 of 2 recognized
+      gained: bob@de
+      lost: carl@fr (bottleneck)
+
+    Recognized 1 of 2 editors
+      bob@de: ada@en -> bob@de
+
+    Bottleneck: 1 unit for 2 editors
+      full endorsement: ada@en -> bob@de, capacity 1
+      recognized: bob@de
+      excluded: carl@fr
+
+    Units: 1 supplied, 1 used, 0 left with founders
+
+    """
+  expect run_with_files("follow roster.txt changes.txt", roster, changes)
+    == CommandResult { stdout: expected }
+}
+
+const pair = "founder ada@en 2\nendorse ada@en bob@de 1\n"
+
+fn refusal(exit_code: u8, message: Str) -> CommandResult {
+  CommandResult { exit_code, stderr: "vouch: {message}\n" }
+}
+
+test "a mistake in either file is named with its line, and nothing is printed" with scenarios {
+  command = "follow roster.txt changes.txt{each("", " --trace")}"
+  (roster, changes, message) = each(
+    (
+      pair,
+      "step one\nwithdraw ada@en bob@de\nstep two\nwithdraw ada@en bob@de\n",
+      "changes.txt: line 4: there's no such endorsement to withdraw",
+    ),
+    (
+      pair,
+      "step one\nendorse ada@en bob@de 2\nwithdraw ada@en bob@de\n",
+      "changes.txt: line 3: this step already changes that endorsement or founder",
+    ),
+    ("\nendorse a@x a@x 1", "step one", "roster.txt: line 2: an account can't endorse itself"),
+  )
+  expect run_with_files(command, roster, changes) == refusal(1, message)
+}
+
+test "either file may be standard input, but not both" with scenarios {
+  with_tool(() => {
+    write_file("empty.txt", "")
+    expect run_command("follow - empty.txt", input: pair).stdout
+      .starts_with("Start: 1 of 1 recognized\n\nRecognized 1 of 1 editor\n")
+    expect run_command("follow empty.txt -", input: "editor a@x")
+      == refusal(1, "standard input: line 1: a change needs a `step` line before it")
+    expect run_command("follow - -", input: pair)
+      == refusal(2, "only one of ROSTER and CHANGES can be - (see --help)")
+    expect run_command("follow empty.txt missing")
+      == refusal(2, "\"missing\": no such file or folder")
+  })
+}
+
+test "a trace of a step comes first, and the Network line covers the whole history" with scenarios {
+  command = "follow roster.txt changes.txt --trace --loss 0 --duplicates 0 --delay 1 --restarts 0"
+  expected = """
+    round 1: ada@en pushes 1 to bob@de
+    round 2: bob@de is recognized
+    round 2: bob@de confirms to ada@en
+    round 5: step end begins
+    round 5: ada@en recalls 1 from bob@de
+    round 6: bob@de loses recognition
+    round 6: bob@de returns 1 to ada@en
+    round 7: ada@en confirms to bob@de
+    round 9: ada@en repeats itself to bob@de
+    round 9: bob@de repeats itself to ada@en
+    round 10: ada@en confirms to bob@de
+    round 10: bob@de confirms to ada@en
+    round 13: ada@en repeats itself to bob@de
+    round 13: bob@de repeats itself to ada@en
+    round 14: ada@en confirms to bob@de
+    round 14: bob@de confirms to ada@en
+
+    Start: 1 of 1 recognized
+    Step end: 0 of 1 recognized
+      lost: bob@de (no chain)
+
+    Recognized 0 of 1 editor
+
+    Excluded, with no chain of endorsements from a founder
+      bob@de
+
+    Units: 1 supplied, 0 used, 1 left with founders
+    Network: 2 nodes, 16 rounds, 13 messages, 0 lost, 0 duplicated, 0 restarts
+
+    """
+  expect run_with_files(
+    command,
+    "founder ada@en 1\nendorse ada@en bob@de 1",
+    "step end\nwithdraw ada@en bob@de",
+  ) == CommandResult { stdout: expected }
 }

@@ -7,11 +7,9 @@ import ./guarantees
 import ./roster { AccountId, Roster }
 import ./simulation { Simulation }
 
-// Describes a run that has finished.
-pub fn outcome(run: Simulation) -> Text {
-  proved require run.state().is_settled()
+pub fn outcome(state: Federation) -> Text {
+  proved require state.is_settled()
 
-  state = run.state()
   left_out = exclusions.explain(state)
   var sections: List<Text> = [recognized(state)]
   sections += left_out.bottlenecks.map(group => bottleneck(state.roster, group))
@@ -19,8 +17,30 @@ pub fn outcome(run: Simulation) -> Text {
     sections.push(unconnected(state.roster, left_out.unconnected))
   }
 
-  sections.push(units(count_units(state)) + network(run))
+  sections.push(units(count_units(state)))
   sections.join("\n")
+}
+
+pub fn start(state: Federation) -> Text { "Start: {headcount(state)}\n" }
+
+// Says how a step that has settled changed the editors who were recognized before it.
+pub fn step(name: Str, earlier: [AccountId], state: Federation) -> Text {
+  proved require state.is_settled()
+
+  was_recognized = Set.of(earlier)
+  gained = state.recognized().filter(id => not was_recognized.has(id))
+  lost = earlier.filter(id => not state.accounts[id].is_recognized())
+  unreached = Set.of(exclusions.explain(state).unconnected)
+  section(
+    "Step {name}: {headcount(state)}",
+    gained.map(id => "gained: {state.roster.address(id)}") + lost.map(id => {
+      "lost: {state.roster.address(id)} ({if unreached.has(id) { "no chain" } else { "bottleneck" }})"
+    }),
+  )
+}
+
+fn headcount(state: Federation) -> Text {
+  "{state.recognized().size.with_commas()} of {state.roster.editor_count().with_commas()} recognized"
 }
 
 // Describes an event in one line.
@@ -56,7 +76,7 @@ fn recognized(state: Federation) -> Text {
   proved require state.is_settled()
 
   found = chains.recognitions(state)
-  editor_count = state.roster.members.size - state.roster.founder_count()
+  editor_count = state.roster.editor_count()
   section(
     "Recognized {found.size.with_commas()} of {editor_count.with_noun("editor", "editors")}",
     found.map(one => "{state.roster.address(one.editor)}: {route(state.roster, one.chain)}"),
@@ -111,7 +131,7 @@ fn units(tally: Units) -> Text {
     + "{tally.unused.with_commas()} left with founders\n"
 }
 
-fn network(run: Simulation) -> Text {
+pub fn network(run: Simulation) -> Text {
   totals = run.totals
   "Network: {run.nodes.size.with_noun("node", "nodes")}, {run.round.with_noun("round", "rounds")}, "
     + "{totals.posted.with_noun("message", "messages")}, {totals.lost.with_commas()} lost, "

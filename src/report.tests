@@ -4,7 +4,7 @@ import ./roster_file
 fn printed_outcome(take given: Roster, seed: Int) -> Text {
   var run = Simulation.new(given, random_faults(seed))
   run.run((_, _) => {})
-  outcome(run)
+  outcome(run.state())
 }
 
 // The numbers in the first line that begins with `start`.

@@ -71,6 +71,8 @@ pub fn Roster.total_supply(self) -> Int { @members.sum(member => member.supply) 
 
 pub fn Roster.founder_count(self) -> Size { @members.count(member => member.is_founder()) }
 
+pub fn Roster.editor_count(self) -> Int { @members.size - @founder_count() }
+
 // The account's full name, such as ada@en.
 pub fn Roster.address(self, account: AccountId) -> Text {
   "{@members[account].name}@{@members[account].community}"

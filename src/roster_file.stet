@@ -26,6 +26,8 @@ pub table Problem      | message: Str {
 
 pub data BadLine { number: Int, problem: Problem }
 
+pub fn BadLine.text(self) -> Text { "line {@number}: {@problem.message}" }
+
 type Reader {
   roster: Roster = Roster.new(),
   ids: Map<Text, AccountId> = Map(),  // By how each account's address looks.

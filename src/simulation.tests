@@ -192,18 +192,14 @@ test "only editors whose units a step took away lose recognition, even for a mom
   var run = started(given, random_faults(seed))
   for next in random_history(given, seed) {
     at_risk = downstream(run.state(), next)
-    var announced = Set.of(recognized_in(run.state()))
+    var announced = Set.of(run.state().recognized())
     run.follow("next", next, (_, event) => {
       if event is :recognized(id) { expect announced.add(id) }
       if event is :unrecognized(id) { expect announced.swap_remove(id) and at_risk.has(id) }
     })
 
-    expect announced == Set.of(recognized_in(run.state()))
+    expect announced == Set.of(run.state().recognized())
   }
-}
-
-fn recognized_in(state: Federation) -> List<AccountId> {
-  state.roster.ids().filter(id => state.accounts[id].is_recognized())
 }
 
 test "units that only went around a ring are written off" {
@@ -255,9 +251,9 @@ test "those who were recognized come first" (shape: Shape, seed: Int) {
   given = random_roster(shape, seed)
   var run = started(given, random_faults(seed))
   for next in random_history(given, seed) {
-    earlier = recognized_in(run.state())
+    earlier = run.state().recognized()
     run.follow("next", next, (_, _) => {})
-    kept = recognized_in(run.state()).count(id => earlier.has(id))
+    kept = run.state().recognized().count(id => earlier.has(id))
     expect kept >= most_recognizable(among(next, earlier))
   }
 }
@@ -280,7 +276,7 @@ test "a unit goes the long way to its old holder, and not to a newcomer who's ne
   ]
   for change in changes { next.apply(change) }
   run.follow("next", next, (_, event) => expect event != :recognized(4))
-  expect recognized_in(run.state()) == [1, 2, 3]
+  expect run.state().recognized() == [1, 2, 3]
 }
 
 test "units pass only through founders and recognized editors" (shape: Shape, seed: Int) {
@@ -288,7 +284,7 @@ test "units pass only through founders and recognized editors" (shape: Shape, se
   var run = started(given, random_faults(seed))
   for next in random_history(given, seed) {
     run.follow("next", next, (_, _) => {})
-    trusted = among(next, recognized_in(run.state()))
+    trusted = among(next, run.state().recognized())
     for from in next.ids() {
       expect next.ids().all(to => run.state().carried(from, to) <= trusted.capacity(from, to))
     }
