@@ -1,5 +1,7 @@
 // These run the real command on a simulated machine.
 import server/scenarios { CommandResult, run_command, write_file }
+import ./helpers { Shape, most_recognizable, random_history, random_roster }
+import ./roster { Roster }
 
 const careless: Str = embed "../examples/careless.txt"
 
@@ -395,4 +397,91 @@ test "a trace of a step comes first, and the Network line covers the whole histo
     "founder ada@en 1\nendorse ada@en bob@de 1",
     "step end\nwithdraw ada@en bob@de",
   ) == CommandResult { stdout: expected }
+}
+
+const example_changes: Str = embed "../examples/changes.txt"
+
+test "the example's withdrawal unseats only the fakes" with scenarios {
+  command = "follow roster.txt changes.txt --seed {each(1..=5)}"
+  (summary, _) = run_with_files(command, careless, example_changes).stdout.cut_text("\n\n")
+  expect summary.lines().filter(line => not line.contains("sock")) == [
+    "Start: 7 of 11 recognized",
+    "Step february: 8 of 11 recognized",
+    "  gained: hana@ja",
+    "Step march: 6 of 11 recognized",
+    "  lost: mallory@fr (no chain)",
+  ]
+}
+
+test "the counts of a step have commas" with scenarios {
+  roster = List.filled_by(1000, number => "editor u{number}@en\n").join("")
+  expect run_with_files("follow roster.txt changes.txt", roster, "step one\neditor new@de").stdout
+    .starts_with("Start: 0 of 1,000 recognized\nStep one: 0 of 1,001 recognized\n\n")
+}
+
+// The lines that turn one roster into the other.
+fn difference(earlier: Roster, later: Roster) -> Text {
+  var lines = later.ids().map(id => "editor {later.address(id)}\n").join("")
+  for from, member in later.members {
+    was = earlier.members.get(from) else roster.Member { name: "", community: "" }
+    if member.supply > was.supply { lines += "founder {later.address(from)} {member.supply}\n" }
+    for to in later.ids().filter(to => member.capacity(to) != was.capacity(to)) {
+      ends = "{later.address(from)} {later.address(to)}"
+      lines += if member.capacity(to) == 0 {
+        "withdraw {ends}\n"
+      } else {
+        "endorse {ends} {member.capacity(to)}\n"
+      }
+    }
+  }
+
+  lines
+}
+
+data Printed { events: Text, summary: Text, outcome: Text }
+
+fn sections(stdout: Str) -> Printed {
+  (events, rest) = stdout.cut_text("\nStart: ")
+  (summary, outcome) = (rest else panic("there's no start")).cut_text("\n\n")
+  Printed { events, summary: "{summary}\n", outcome: outcome else panic("there's no outcome") }
+}
+
+fn Printed.editors(self) -> List<Text> {
+  (chains, _) = @outcome.cut_text("\n\n")
+  chains.lines()[1..].map(line => "{line.trim().cut(':').0}")
+}
+
+test "the start is a run, and each step only adds its own events and its gains and losses" (
+  shape: Shape,
+  seed: Int,
+) with scenarios {
+  given = random_roster(shape, seed)
+  options = "--trace --seed {seed} --restarts 5"
+  with_tool(() => {
+    write_file("roster.txt", roster_file.format(given))
+    var earlier = sections(run_command("follow roster.txt - {options}", input: "").stdout)
+    expect run_command("run roster.txt {options}").stdout == "{earlier.events}\n{earlier.outcome}"
+
+    var standing = copy given, changes = ""
+    for next in random_history(given, seed)[..2] {
+      changes += "step next\n{difference(standing, next)}"
+      later = sections(run_command("follow roster.txt - {options}", input: changes).stdout)
+      (was, now) = (earlier.editors(), later.editors())
+      (_, unconnected) = later.outcome.cut_text("with no chain")
+      var added = "Step next: {most_recognizable(next)} of {next.editor_count()} recognized\n"
+      for editor in now.filter(one => not was.has(one)) { added += "  gained: {editor}\n" }
+      for editor in was.filter(one => not now.has(one)) {
+        reason = if (unconnected else "").contains(" {editor}\n") {
+          "no chain"
+        } else {
+          "bottleneck"
+        }
+
+        added += "  lost: {editor} ({reason})\n"
+      }
+
+      expect later.events.starts_with(earlier.events) and later.summary == earlier.summary + added
+      (earlier, standing) = (later, next)
+    }
+  })
 }
