@@ -7,10 +7,12 @@ part of account
 
 // Recalls are running totals too, so they can be lost, repeated and reordered as transfers can.
 data Recalls {
-  asked: Map<AccountId, Size> = Map(),  // What the total received from a neighbor has to reach.
-  owed: Map<AccountId, Size> = Map(),   // What the total sent to a neighbor has to reach.
-  left: Int = 0,                        // The units that it will hold once all of them are met.
-  was_recognized: Bool = false,         // When the step began.
+  asked: Map<AccountId, Size> = Map(),    // What the total received from a neighbor has to reach.
+  owed: Map<AccountId, Size> = Map(),     // What the total sent to a neighbor has to reach.
+  left: Int = 0,                          // The units that it will hold once all of them are met.
+  sources: List<AccountId> = [],          // The neighbors that it may still recall units from.
+  creditors: Deque<AccountId> = Deque(),  // Those that it has yet to return units to.
+  was_recognized: Bool = false,           // When the step began.
 }
 
 pub fn Account.asked(self, peer: AccountId) -> Size { @recalls.asked.get(peer) else 0 }
@@ -19,7 +21,7 @@ pub fn Account.owed(self, peer: AccountId) -> Size { @recalls.owed.get(peer) els
 
 // The units that it has yet to return to each neighbor that's waiting for some.
 pub fn Account.debts(self) -> List<(AccountId, Size)> {
-  @recalls.owed.keys().map(peer => (peer, @debt(peer))).filter(((_, units)) => units > 0)
+  @recalls.creditors.map(peer => (peer, @debt(peer)))
 }
 
 // Recalls whatever its endorsements carry beyond the capacities that `owner` now gives them. Every
@@ -28,8 +30,9 @@ pub fn Account.begin_recall(edit self, owner: Member) {
   @stage = :recalling
   @height = 0
   @memory = Memory {}
-  @recalls = Recalls { left: @ledger.held, was_recognized: @is_recognized() }
-  for peer in @ledger.links.keys() {
+  peers = @ledger.links.keys()
+  @recalls = Recalls { left: @ledger.held, sources: peers, was_recognized: @is_recognized() }
+  for peer in peers {
     excess = @unrecalled(peer) - owner.capacity(peer)
     if excess > 0 { @recall(peer, excess) }
   }
@@ -59,12 +62,16 @@ fn Account.accept_recall(edit self, from: AccountId, total: Size) -> List<Notice
   earlier_debt = @debt(from)
   @recalls.owed[from] = total
   @recalls.left -= @debt(from) - earlier_debt
+  if earlier_debt == 0 { @recalls.creditors.push_back(from) }
 
-  for peer in @ledger.links.keys() {
-    shortfall = @own_use() - @recalls.left
-    if shortfall <= 0 { break }
-    units = min(shortfall, @unrecalled(peer))
-    if units <= 0 { continue }
+  while @recalls.left < @own_use() {
+    peer = @recalls.sources.last() else break
+    units = min(@own_use() - @recalls.left, @unrecalled(peer))
+    if units <= 0 {
+      _ = @recalls.sources.pop()
+      continue
+    }
+
     @recall(peer, units)
     notices.push(Notice { to: peer, action: :recall(units) })
   }
@@ -79,10 +86,11 @@ fn Account.own_use(self) -> Size {
 fn Account.pay_debts(edit self) -> List<Notice> {
   var notices = List<Notice>()
   kept = min(@own_use(), @recalls.left)
-  for peer in @recalls.owed.keys() {
+  while @ledger.held > kept {
+    peer = @recalls.creditors.first() else break
     units = min(@debt(peer), @ledger.held - kept)
-    if units <= 0 { continue }
     @ledger.send(peer, units)
+    if @debt(peer) == 0 { _ = @recalls.creditors.pop_front() }
     notices.push(Notice { to: peer, action: :give_back(units) })
   }
 
