@@ -332,7 +332,7 @@ fn Account.rise(edit self) {
   lowest = open.map(peer => @heard(peer).height).min()
   @height = max(@height, @height_above(lowest))
   for peer in open {
-    if @is_downhill(peer) { @memory.downhill.push_back(peer) }
+    if @heard(peer).height < @height { @memory.downhill.push_back(peer) }
   }
 }
 

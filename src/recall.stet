@@ -15,9 +15,14 @@ data Recalls {
   was_recognized: Bool = false,           // When the step began.
 }
 
-pub fn Account.asked(self, peer: AccountId) -> Size { @recalls.asked.get(peer) else 0 }
+pub fn Account.asked(self, peer: AccountId) -> Size { total_for(@recalls.asked, peer) }
 
-pub fn Account.owed(self, peer: AccountId) -> Size { @recalls.owed.get(peer) else 0 }
+pub fn Account.owed(self, peer: AccountId) -> Size { total_for(@recalls.owed, peer) }
+
+// Every message asks this, and most are sent while nothing is recalled.
+fn total_for(totals: Map<AccountId, Size>, peer: AccountId) -> Size {
+  if totals.is_empty() { 0 } else { totals.get(peer) else 0 }
+}
 
 // The units that it has yet to return to each neighbor that's waiting for some.
 pub fn Account.debts(self) -> List<(AccountId, Size)> {
