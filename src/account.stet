@@ -8,7 +8,7 @@
 // higher than any route is long, nobody in need is within its reach, and it takes its units back.
 part recall
 
-import ./ledger { Ledger }
+import ./ledger { Ledger, Link }
 import ./roster { AccountId, Member, Roster }
 
 // The only message. It gives the sender's whole view of one link.
@@ -72,6 +72,14 @@ pub type Account {
   // An editor who still needs a unit is at the bottom, unless they're waiting.
   claim @ledger.supply > 0 or @ledger.held > 0 or @height == 0 or @is_waiting
 
+  // Only units that were sent can be recalled.
+  claim every peer: AccountId { @recalls.asked_of(peer) <= @ledger.link(peer).sent }
+
+  claim not @is_waiting or @stage is :restoring
+
+  // Heights play no part in a recall, and recalls none in the other stages.
+  claim if @stage is :recalling { @height == 0 } else { @recalls.is_empty() }
+
 // An editor who's waiting stands above everyone, and so refuses any unit, and isn't offered more.
 const waiting_height = 1 << 55
 
@@ -101,8 +109,27 @@ pub fn Account.new(roster: Roster, id: AccountId, ceiling: Size) -> Account {
 // Takes on its own part of a new roster. The old heights don't measure the new routes, so every
 // account has to do this together, while no statement is in flight.
 pub fn Account.revise(edit self, owner: Member, account_count: Size, ceiling: Size, stage: Stage) {
+  require stage is not :recalling, (owner.supply > 0) == (@ledger.supply > 0)
+  claim @id == old @id and @ceiling == ceiling and @stage == stage
+  claim @ledger.account_count == account_count and @ledger.supply == owner.supply
+  claim @height == 0 or @is_waiting
+
+  // Only a raise changes what it holds, and by just the difference.
+  claim @ledger.held == old @ledger.held + (owner.supply - old @ledger.supply)
+
+  claim every peer: AccountId {
+    @ledger.link(peer) == Link {
+      capacity: owner.capacity(peer),
+      sent: max((old @ledger).link(peer).sent, (old self).owed(peer)),
+      received: max((old @ledger).link(peer).received, (old self).asked(peer)),
+    }
+  }
+
+  claim @has_heard_nothing()
+
   @is_waiting = stage is :restoring and @ledger.supply == 0 and not @recalls.was_recognized
-  @write_off_debts()
+  write_off_debts(edit @ledger, @recalls)
+  @recalls = Recalls {}
   @stage = stage
   @height = if @is_waiting { waiting_height } else { 0 }
   @memory = Memory {}
@@ -117,6 +144,11 @@ pub spec fn Account.confirmed(self, peer: AccountId) -> Size { @heard(peer).rece
 
 // How high the neighbor has said that it is.
 pub spec fn Account.heard_height(self, peer: AccountId) -> Size { @heard(peer).height }
+
+// How much the neighbor has said that it owes.
+pub spec fn Account.heard_owed(self, peer: AccountId) -> Size { @heard(peer).owed }
+
+pub spec fn Account.has_heard_nothing(self) -> Bool { @memory.heard.is_empty() }
 
 // True if it has nothing that it should pass on.
 pub spec fn Account.is_at_rest(self) -> Bool { @spare_units() == 0 }
@@ -141,13 +173,19 @@ pub fn Account.statement(self, to: AccountId, action: Action) -> Statement {
   }
 }
 
-// True if it's the same account, and has undone no transfer, no rise and no recognition.
+// True if it's the same account, and has undone no transfer, no rise and no recall. Only a recall
+// can undo its recognition.
 pub spec fn Account.follows(self, earlier: Account) -> Bool {
   @id == earlier.id
     and @ceiling == earlier.ceiling
+    and @stage == earlier.stage
+    and @is_waiting == earlier.is_waiting
     and @height >= earlier.height
     and @ledger.follows(earlier.ledger)
-    and (@is_recognized() or not earlier.is_recognized())
+    and (@is_recognized() or not earlier.is_recognized() or @stage is :recalling)
+    and every peer in 0..@ledger.account_count {
+      @asked(peer) >= earlier.asked(peer) and @owed(peer) >= earlier.owed(peer)
+    }
 }
 
 // True if it has also taken in no units.
@@ -178,9 +216,8 @@ spec fn Account.pushes_fit(self, notices: [Notice]) -> Bool {
 pub fn Account.start(edit self) -> List<Notice> {
   claim @only_sent_since(old self), @kept_step_since(old self)
   claim @is_at_rest(), @pushes_fit(result)
-  claim every peer in 0..@ledger.account_count {
-    @confirmed(peer) == 0 and @heard_height(peer) == 0 and (not @awaits(peer) or asks(result, peer))
-  }
+  claim identical(@recalls, old @recalls), @has_heard_nothing()
+  claim every peer in 0..@ledger.account_count { not @awaits(peer) or asks(result, peer) }
 
   @memory = Memory {}
   unconfirmed = @ledger.links.keys().filter(peer => @awaits(peer))
@@ -219,9 +256,16 @@ pub fn Account.receive(edit self, statement: Statement) -> List<Notice> {
     )
   }
 
-  // It never sends units without a notice.
   claim every peer in 0..@ledger.account_count {
-    @ledger.link(peer).sent == (old @ledger).link(peer).sent or asks(result, peer)
+    @heard_owed(peer)
+      == max((old self).heard_owed(peer), if peer == statement.from { statement.owed } else { 0 })
+  }
+
+  // It never sends or recalls units without a notice.
+  claim every peer in 0..@ledger.account_count {
+    (@ledger.link(peer).sent == (old @ledger).link(peer).sent
+        and @asked(peer) == (old self).asked(peer))
+      or asks(result, peer)
   }
 
   sender = statement.from
@@ -278,7 +322,7 @@ fn Account.is_downhill(self, peer: AccountId) -> Bool {
 fn Account.pass_on_spare_units(edit self) -> List<Notice> {
   claim @only_sent_since(old self), @kept_step_since(old self)
   claim @is_at_rest(), @pushes_fit(result)
-  claim identical(@memory.heard, old @memory.heard)
+  claim identical(@memory.heard, old @memory.heard), identical(@recalls, old @recalls)
   claim every peer in 0..@ledger.account_count {
     @ledger.link(peer).sent == (old @ledger).link(peer).sent or asks(result, peer)
   }
@@ -308,7 +352,7 @@ fn Account.pass_on_spare_units(edit self) -> List<Notice> {
 fn Account.send_share(edit self, to: AccountId, share_count: Size) -> Notice {
   require share_count > 0
   claim @only_sent_since(old self)
-  claim @height == old @height
+  claim @height == old @height, identical(@recalls, old @recalls)
   claim result.to == to and result.action.wants_reply() and @pushes_fit([result])
   claim every peer in 0..@ledger.account_count {
     peer == to or @ledger.link(peer) == (old @ledger).link(peer)

@@ -8,9 +8,11 @@ pub type Federation {
   pub readonly roster: Roster,
   pub readonly accounts: List<Account>,
   pub readonly in_flight: List<Statement> = [],
+  pub readonly stage: Stage = :open,
 }
   claim @accounts.size == @roster.members.size
   claim every id in 0..@accounts.size { has_terms_of(@roster, id, @accounts[id]) }
+  claim every holder in @accounts { holder.stage == @stage }
 
   // Nobody has taken in units that weren't sent.
   claim every from in 0..@accounts.size {
@@ -19,18 +21,22 @@ pub type Federation {
     }
   }
 
-  // Nobody takes a unit to have arrived before it has, or a neighbor to be higher than it is.
+  // Nobody takes a unit or a recall to have arrived before it has, or a neighbor to be higher than
+  // it is.
   claim every from in 0..@accounts.size {
     every to in 0..@accounts.size {
       @accounts[from].confirmed(to) <= @accounts[to].ledger.link(from).received
+        and @accounts[from].heard_owed(to) <= @accounts[to].owed(from)
         and @accounts[from].heard_height(to) <= @accounts[to].height
     }
   }
 
-  // No account is more than one step above a neighbor that it has room to send to.
+  // No account is more than one step above a neighbor that it has room to send to, but for
+  // an editor who's waiting, and has nothing to send.
   claim every from in 0..@accounts.size {
     every to in 0..@accounts.size {
       @accounts[from].ledger.link(to).room() <= 0
+        or @accounts[from].is_waiting
         or @accounts[from].height <= @accounts[to].height + 1
     }
   }
@@ -41,6 +47,7 @@ pub type Federation {
       and statement.to < @accounts.size
       and statement.sent <= @accounts[statement.from].ledger.link(statement.to).sent
       and statement.received <= @accounts[statement.from].ledger.link(statement.to).received
+      and statement.owed <= @accounts[statement.from].owed(statement.to)
       and statement.height <= @accounts[statement.from].height
   }
 
@@ -66,8 +73,8 @@ pub fn Federation.new(take roster: Roster) -> Federation {
     invariant every made in 0..id {
       every peer in 0..roster.members.size {
         accounts[made].ledger.link(peer).received == 0
-          and accounts[made].confirmed(peer) == 0
-          and accounts[made].heard_height(peer) == 0
+          and accounts[made].has_heard_nothing()
+          and accounts[made].stage is :open
           and accounts[made].height == 0
       }
     }
@@ -82,36 +89,109 @@ pub fn Federation.new(take roster: Roster) -> Federation {
 // stands until they have all settled.
 pub fn Federation.begin_recall(edit self, next: Roster) {
   require @in_flight.is_empty(), next.members.size >= @accounts.size
+  claim identical(@roster, old @roster) and @stage is :recalling
 
-  for id, edit holder in @accounts { holder.begin_recall(next.members[id]) }
+  @stage = :recalling
+  for id, edit holder in @accounts {
+    invariant @accounts.size == old @accounts.size
+    invariant every other, later in @accounts {
+      later.id == other
+        and later.ceiling == (old @accounts)[other].ceiling
+        and identical(later.ledger, (old @accounts)[other].ledger)
+        and (other >= id or (later.stage is :recalling and later.has_heard_nothing()))
+    }
+
+    holder.begin_recall(next.members[id])
+  }
 }
 
 // Moves on to a later roster. Each account is told only its own supply and endorsements.
 pub fn Federation.revise(edit self, take roster: Roster, stage: Stage) {
-  require @in_flight.is_empty(), roster.members.size >= @accounts.size
+  require roster.members.size >= @accounts.size, stage is not :recalling
+  proved require @is_quiet()
+  claim identical(@roster, old roster) and @stage == stage
+  claim every id, holder in old @accounts {
+    @accounts[id].is_recognized() == holder.is_recognized()
+  }
 
   ceiling = account.ceiling(roster)
-  for id in @accounts.size..roster.members.size { @accounts.push(Account.new(roster, id, ceiling)) }
-  for id, edit holder in @accounts {
+  var accounts = replace(edit @accounts, [])
+  for id in accounts.size..roster.members.size {
+    invariant accounts.size == id
+    invariant every made, holder in accounts {
+      if made < old @accounts.size {
+        identical(holder, (old @accounts)[made])
+      } else {
+        is_blank(holder, made)
+      }
+    }
+
+    accounts.push(Account.new(roster, id, ceiling))
+  }
+
+  spec before = accounts
+  for id, edit holder in accounts {
+    invariant accounts.size == before.size
+    invariant every other, later in accounts {
+      if other < id {
+        is_revision(later, before[other], roster, stage)
+      } else {
+        identical(later, before[other])
+      }
+    }
+
     holder.revise(roster.members[id], roster.members.size, ceiling, stage)
   }
 
-  @roster = roster
+  self = Federation { roster, accounts, stage }
 }
 
-// True if the roster is the same, and everyone who was recognized still is.
-pub spec fn Federation.follows(self, earlier: Federation) -> Bool {
-  identical(@roster, earlier.roster) and every id in 0..@accounts.size {
-    @accounts[id].is_recognized() or not earlier.accounts[id].is_recognized()
+spec fn is_blank(holder: Account, id: Int) -> Bool {
+  holder.id == id and holder.stage is :open and every peer: AccountId {
+    holder.ledger.link(peer).sent == 0 and holder.ledger.link(peer).received == 0
   }
 }
 
-// True if every unit has arrived, and nobody has one to pass on.
+spec fn is_revision(later: Account, earlier: Account, roster: Roster, stage: Stage) -> Bool {
+  has_terms_of(roster, earlier.id, later)
+    and later.stage == stage
+    and later.has_heard_nothing()
+    and (later.height == 0 or later.is_waiting)
+    and later.is_recognized() == earlier.is_recognized()
+    and every peer: AccountId {
+      later.ledger.link(peer).sent == max(earlier.ledger.link(peer).sent, earlier.owed(peer))
+        and later.ledger.link(peer).received
+          == max(earlier.ledger.link(peer).received, earlier.asked(peer))
+    }
+}
+
+// True if every statement has been answered, and none is in flight.
+pub spec fn Federation.is_quiet(self) -> Bool {
+  @in_flight.is_empty() and every holder in @accounts {
+    holder.is_at_rest() and every peer in 0..@accounts.size { not holder.awaits(peer) }
+  }
+}
+
+// True if the roster and the stage are the same, and only a recall has undone a recognition.
+pub spec fn Federation.follows(self, earlier: Federation) -> Bool {
+  identical(@roster, earlier.roster) and @stage == earlier.stage and every id in 0..@accounts.size {
+    @accounts[id].is_recognized()
+      or not earlier.accounts[id].is_recognized()
+      or @stage is :recalling
+  }
+}
+
+// True if anyone may have a unit, every unit has arrived, and nobody has one to pass on.
 pub spec fn Federation.is_settled(self) -> Bool {
-  every from in 0..@accounts.size {
+  @stage is :open and every from in 0..@accounts.size {
     @accounts[from].is_at_rest()
       and every to in 0..@accounts.size { @link(from, to).sent == @link(to, from).received }
   }
+}
+
+pub proof fn Federation.quiet_is_settled(self) {
+  require @is_quiet(), @stage is :open
+  claim @is_settled()
 }
 
 // Starts or restarts an account.

@@ -66,10 +66,38 @@ pub fn Ledger.revise(edit self, owner: Member, account_count: Size) {
   require account_count >= @account_count, owner.supply >= @supply
   require every peer, _ in owner.endorses { peer < account_count }
   require every peer, link in @links { -link.inflow() <= owner.capacity(peer) }
+  claim @account_count == account_count and @supply == owner.supply
+  claim @held == old @held + (@supply - old @supply)
+  claim every peer: AccountId {
+    @link(peer) == Link { ..(old self).link(peer), capacity: owner.capacity(peer) }
+  }
 
   var links = Map<AccountId, Link>()
-  for peer, link in @links { links[peer] = Link { ..link, capacity: 0 } }
-  for peer, capacity in owner.endorses { links[peer] = Link { ..link_in(@links, peer), capacity } }
+  for peer, link in @links {
+    invariant every other: AccountId {
+      link_in(links, other)
+        == if _rest.has(other) { Link {} } else { Link { ..@link(other), capacity: 0 } }
+    }
+
+    invariant every other, _ in links { other < account_count }
+
+    links[peer] = Link { ..link, capacity: 0 }
+  }
+
+  for peer, capacity in owner.endorses {
+    invariant every other: AccountId {
+      link_in(links, other) == Link {
+        ..@link(other),
+        capacity: if _rest.has(other) { 0 } else { owner.capacity(other) },
+      }
+    }
+
+    invariant every other, _ in links { other < account_count }
+
+    links[peer] = Link { ..@link(peer), capacity }
+  }
+
+  proof newcomers_add_nothing(@links, links, @account_count, account_count)
   self = Ledger { account_count, supply: owner.supply, held: @held + owner.supply - @supply, links }
 }
 
@@ -138,4 +166,23 @@ fn put_link(edit links: Map<AccountId, Link>, account_count: Size, peer: Account
     other => link_in(before, other).inflow(),
     other => link_in(links, other).inflow(),
   )
+}
+
+proof fn newcomers_add_nothing(
+  earlier: Map<AccountId, Link>,
+  later: Map<AccountId, Link>,
+  earlier_count: Size,
+  later_count: Size,
+) {
+  require earlier_count <= later_count, every peer, _ in earlier { peer < earlier_count }
+  require every peer: AccountId {
+    link_in(later, peer).inflow() == link_in(earlier, peer).inflow()
+  }
+
+  claim total_inflow(later, later_count) == total_inflow(earlier, earlier_count)
+  decreases later_count
+
+  if later_count > earlier_count {
+    newcomers_add_nothing(earlier, later, earlier_count, later_count - 1)
+  }
 }

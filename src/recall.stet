@@ -15,9 +15,15 @@ data Recalls {
   was_recognized: Bool = false,           // When the step began.
 }
 
-pub fn Account.asked(self, peer: AccountId) -> Size { total_for(@recalls.asked, peer) }
+pub fn Account.asked(self, peer: AccountId) -> Size { @recalls.asked_of(peer) }
 
-pub fn Account.owed(self, peer: AccountId) -> Size { total_for(@recalls.owed, peer) }
+pub fn Account.owed(self, peer: AccountId) -> Size { @recalls.owed_to(peer) }
+
+fn Recalls.asked_of(self, peer: AccountId) -> Size { total_for(@asked, peer) }
+
+fn Recalls.owed_to(self, peer: AccountId) -> Size { total_for(@owed, peer) }
+
+spec fn Recalls.is_empty(self) -> Bool { @asked.is_empty() and @owed.is_empty() }
 
 // Every message asks this, and most are sent while nothing is recalled.
 fn total_for(totals: Map<AccountId, Size>, peer: AccountId) -> Size {
@@ -32,12 +38,19 @@ pub fn Account.debts(self) -> List<(AccountId, Size)> {
 // Recalls whatever its endorsements carry beyond the capacities that `owner` now gives them. Every
 // account has to do this together, while no statement is in flight.
 pub fn Account.begin_recall(edit self, owner: Member) {
+  claim @id == old @id and @ceiling == old @ceiling and identical(@ledger, old @ledger)
+  claim @stage is :recalling and @has_heard_nothing()
+
   @stage = :recalling
+  @is_waiting = false
   @height = 0
   @memory = Memory {}
   peers = @ledger.links.keys()
   @recalls = Recalls { left: @ledger.held, sources: peers, was_recognized: @is_recognized() }
   for peer in peers {
+    invariant @id == old @id and @ceiling == old @ceiling and identical(@ledger, old @ledger)
+    invariant @stage is :recalling and @has_heard_nothing()
+
     excess = @unrecalled(peer) - owner.capacity(peer)
     if excess > 0 { @recall(peer, excess) }
   }
@@ -56,12 +69,21 @@ fn Account.unrecalled(self, peer: AccountId) -> Int {
 }
 
 fn Account.recall(edit self, peer: AccountId, units: Size) {
+  proved require @stage is :recalling, units <= @unrecalled(peer)
+
   @recalls.asked[peer] = @ledger.link(peer).received + @expected(peer) + units
   @recalls.left += units
 }
 
 // Takes in whatever is new in a neighbor's recall, and passes on what it can't meet itself.
 fn Account.accept_recall(edit self, from: AccountId, total: Size) -> List<Notice> {
+  proved require @stage is :recalling
+  claim identical(self, Account { ..old self, recalls: @recalls }), @follows(old self)
+  claim @pushes_fit(result)
+  claim every peer in 0..@ledger.account_count {
+    @asked(peer) == (old self).asked(peer) or asks(result, peer)
+  }
+
   var notices = List<Notice>()
   if total <= @owed(from) { return notices }
   earlier_debt = @debt(from)
@@ -70,6 +92,12 @@ fn Account.accept_recall(edit self, from: AccountId, total: Size) -> List<Notice
   if earlier_debt == 0 { @recalls.creditors.push_back(from) }
 
   while @recalls.left < @own_use() {
+    invariant identical(self, Account { ..old self, recalls: @recalls }), @follows(old self)
+    invariant @pushes_fit(notices)
+    invariant every peer in 0..@ledger.account_count {
+      @asked(peer) == (old self).asked(peer) or asks(notices, peer)
+    }
+
     peer = @recalls.sources.last() else break
     units = min(@own_use() - @recalls.left, @unrecalled(peer))
     if units <= 0 {
@@ -89,9 +117,22 @@ fn Account.own_use(self) -> Size {
 }
 
 fn Account.pay_debts(edit self) -> List<Notice> {
+  proved require @stage is :recalling
+  claim @only_sent_since(old self), @pushes_fit(result)
+  claim identical(@memory, old @memory), identical(@recalls.asked, old @recalls.asked)
+  claim every peer in 0..@ledger.account_count {
+    @ledger.link(peer).sent == (old @ledger).link(peer).sent or asks(result, peer)
+  }
+
   var notices = List<Notice>()
   kept = min(@own_use(), @recalls.left)
   while @ledger.held > kept {
+    invariant @only_sent_since(old self), @pushes_fit(notices)
+    invariant identical(@memory, old @memory), identical(@recalls.asked, old @recalls.asked)
+    invariant every peer in 0..@ledger.account_count {
+      @ledger.link(peer).sent == (old @ledger).link(peer).sent or asks(notices, peer)
+    }
+
     peer = @recalls.creditors.first() else break
     units = min(@debt(peer), @ledger.held - kept)
     @ledger.send(peer, units)
@@ -105,10 +146,41 @@ fn Account.pay_debts(edit self) -> List<Notice> {
 // Units that only went around a ring of endorsements are in the books, but nobody holds them, so
 // recalling them leaves each account in the ring waiting for the next. Once all have settled, none
 // owes more than it expects, and so each owes exactly that. The two cancel out.
-fn Account.write_off_debts(edit self) {
-  held = @ledger.held
-  for peer, total in @recalls.asked { _ = @ledger.receive(peer, total) }
-  for peer in @recalls.owed.keys() { @ledger.send(peer, @debt(peer)) }
-  if @ledger.held != held { panic("a debt that outlasts the recall is part of a ring") }
-  @recalls = Recalls {}
+fn write_off_debts(edit ledger: Ledger, recalls: Recalls) {
+  claim ledger.follows(old ledger) and ledger.held == old ledger.held
+  claim every peer: AccountId {
+    ledger.link(peer).sent == max((old ledger).link(peer).sent, recalls.owed_to(peer))
+      and ledger.link(peer).received
+        == max((old ledger).link(peer).received, recalls.asked_of(peer))
+  }
+
+  held = ledger.held
+  for peer, total in recalls.asked {
+    invariant ledger.follows(old ledger)
+    invariant every other: AccountId {
+      ledger.link(other).sent == (old ledger).link(other).sent
+        and ledger.link(other).received == max(
+          (old ledger).link(other).received,
+          if _rest.has(other) { 0 } else { recalls.asked_of(other) },
+        )
+    }
+
+    _ = ledger.receive(peer, total)
+  }
+
+  for peer, total in recalls.owed {
+    invariant ledger.follows(old ledger)
+    invariant every other: AccountId {
+      ledger.link(other).sent == max(
+        (old ledger).link(other).sent,
+        if _rest.has(other) { 0 } else { recalls.owed_to(other) },
+      )
+        and ledger.link(other).received
+          == max((old ledger).link(other).received, recalls.asked_of(other))
+    }
+
+    ledger.send(peer, max(total - ledger.link(peer).sent, 0))
+  }
+
+  if ledger.held != held { panic("a debt that outlasts the recall is part of a ring") }
 }

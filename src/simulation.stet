@@ -47,11 +47,11 @@ pub type Simulation {
 
   claim every node in @nodes { node.is_caught_up(@gate) }
 
-  // No round, and no whole run, changes the roster or undoes a recognition.
-  claim every method except [follow, begin_recall, revise] { @state().follows((old self).state()) }
+  // No round, and no whole run, changes the roster, and only a recall undoes a recognition.
+  claim every method except [follow, begin_stage] { @state().follows((old self).state()) }
 
 pub fn Simulation.new(take roster: Roster, faults: Faults) -> Simulation {
-  claim identical(result.state().roster, old roster)
+  claim identical(result.state().roster, old roster) and result.state().stage is :open
 
   (nodes, hosts) = nodes_for(roster)
   Simulation {
@@ -66,11 +66,21 @@ pub fn Simulation.new(take roster: Roster, faults: Faults) -> Simulation {
 
 // Makes a node for each community, and gives the position of each account's node.
 fn nodes_for(roster: Roster) -> (List<Node>, List<Size>) {
+  claim every node in result.0 { node.serves(roster) and not node.is_up }
+  claim result.0.all_distinct(node => node.community)
+  claim result.1.size == roster.members.size
+  claim every id, host in result.1 {
+    host < result.0.size and result.0[host].community == roster.members[id].community
+  }
+
   var nodes = List<Node>(), hosts = List.filled(roster.members.size, Size(0))
   communities = roster.ids().group_by(id => roster.members[id].community)
   for community, accounts in communities {
     invariant hosts.size == roster.members.size
-    invariant every node in nodes { node.serves(roster) and not _rest.has(node.community) }
+    invariant every node in nodes {
+      node.serves(roster) and not node.is_up and not _rest.has(node.community)
+    }
+
     invariant nodes.all_distinct(node => node.community)
     invariant every id, member in roster.members {
       _rest.has(member.community)
@@ -97,50 +107,60 @@ pub fn Simulation.state(self) -> read Federation { @gate.whole() }
 
 // Runs until nothing more can happen, and passes on each event with its round.
 pub fn Simulation.run<E>(edit self, watch: fn(Int, Event) fails E) {
+  proved require @state().stage is :open
+
   // No unit is stranded on its way, or left with an account that should have passed it on.
   claim if succeeds { @state().is_settled() }
 
   while not @is_finished() {
+    invariant @state().stage is :open
+
     for event in @run_round() { watch(@round, event) }
   }
+
+  prove @state().is_quiet()
+  proof @state().quiet_is_settled()
 }
 
 // Carries on from a finished run, until the nodes have settled on the roster that a step leaves.
 pub fn Simulation.follow<E>(edit self, name: Str, roster: Roster, watch: fn(Int, Event) fails E) {
+  proved require @state().is_settled()
+  claim if succeeds { @state().is_settled() and identical(@state().roster, roster) }
+
   watch(@round + 1, :step_begins(name))
   @crashes_left = @faults.restarts
-  @begin_recall(roster)
+  @begin_stage(roster, :recalling)
   @run_until_quiet(watch)
   for holder in @state().accounts {
     for (peer, units) in holder.debts() { watch(@round, :written_off(holder.id, peer, units)) }
   }
 
-  @revise(roster, :restoring)
+  @begin_stage(roster, :restoring)
   @run_until_quiet(watch)
-  @revise(roster, :open)
+  @begin_stage(roster, :open)
   @run(watch)
 }
 
 // The crashes that are left can fall in a later stage of the step.
 fn Simulation.run_until_quiet<E>(edit self, watch: fn(Int, Event) fails E) {
+  claim if succeeds { @state().is_quiet() }
+
   while not @is_quiet() {
     for event in @run_round() { watch(@round, event) }
   }
 }
 
-fn Simulation.begin_recall(edit self, roster: Roster) {
-  @gate.whole().begin_recall(roster)
-  @renew_nodes()
-}
-
-fn Simulation.revise(edit self, roster: Roster, stage: Stage) {
-  @gate.whole().revise(roster, stage)
-  @renew_nodes()
-}
-
 // An idle node remembers nothing outside its accounts, so the nodes can be made afresh.
-fn Simulation.renew_nodes(edit self) {
-  (@nodes, @hosts) = nodes_for(@state().roster)
+fn Simulation.begin_stage(edit self, roster: Roster, stage: Stage) {
+  proved require stage is :recalling or @state().is_quiet()
+
+  if stage is :recalling {
+    @gate.whole().begin_recall(roster)
+  } else {
+    @gate.whole().revise(roster, stage)
+  }
+
+  (@nodes, @hosts) = nodes_for(@gate.whole().roster)
   @has_started = false
 }
 
