@@ -73,7 +73,14 @@ pub type Account {
   claim @ledger.supply > 0 or @ledger.held > 0 or @height == 0 or @is_waiting
 
   // Only units that were sent can be recalled.
-  claim every peer: AccountId { @recalls.asked_of(peer) <= @ledger.link(peer).sent }
+  claim every peer: AccountId {
+    @recalls.asked_of(peer) <= @ledger.link(peer).sent
+      and @recalls.owed_to(peer) <= @ledger.link(peer).received
+  }
+
+  claim every peer in @recalls.creditors {
+    peer < @ledger.account_count and @recalls.owed_to(peer) > 0
+  }
 
   claim not @is_waiting or @stage is :restoring
 
@@ -182,7 +189,7 @@ pub spec fn Account.follows(self, earlier: Account) -> Bool {
     and @is_waiting == earlier.is_waiting
     and @height >= earlier.height
     and @ledger.follows(earlier.ledger)
-    and (@is_recognized() or not earlier.is_recognized() or @stage is :recalling)
+    and (@is_recognized() or not earlier.is_recognized() or @is_recalled_from())
     and every peer in 0..@ledger.account_count {
       @asked(peer) >= earlier.asked(peer) and @owed(peer) >= earlier.owed(peer)
     }
@@ -217,6 +224,7 @@ pub fn Account.start(edit self) -> List<Notice> {
   claim @only_sent_since(old self), @kept_step_since(old self)
   claim @is_at_rest(), @pushes_fit(result)
   claim identical(@recalls, old @recalls), @has_heard_nothing()
+  claim if @stage is :recalling { identical(@ledger, old @ledger) }
   claim every peer in 0..@ledger.account_count { not @awaits(peer) or asks(result, peer) }
 
   @memory = Memory {}
@@ -230,6 +238,7 @@ pub fn Account.start(edit self) -> List<Notice> {
 
 pub fn Account.receive(edit self, statement: Statement) -> List<Notice> {
   require statement.to == @id, statement.from < @ledger.account_count
+  proved require statement.asked <= statement.sent
   claim @follows(old self), @kept_step_since(old self)
   claim @is_at_rest(), @pushes_fit(result)
 
@@ -260,6 +269,14 @@ pub fn Account.receive(edit self, statement: Statement) -> List<Notice> {
     @heard_owed(peer)
       == max((old self).heard_owed(peer), if peer == statement.from { statement.owed } else { 0 })
   }
+
+  // It only owes what it was asked for, and only recalls units to meet that.
+  claim every peer in 0..@ledger.account_count {
+    @owed(peer)
+      <= max((old self).owed(peer), if peer == statement.from { statement.asked } else { 0 })
+  }
+
+  claim if @stage is :recalling { @only_recalled_since(old self) }
 
   // It never sends or recalls units without a notice.
   claim every peer in 0..@ledger.account_count {
@@ -323,6 +340,7 @@ fn Account.pass_on_spare_units(edit self) -> List<Notice> {
   claim @only_sent_since(old self), @kept_step_since(old self)
   claim @is_at_rest(), @pushes_fit(result)
   claim identical(@memory.heard, old @memory.heard), identical(@recalls, old @recalls)
+  claim if @stage is :recalling { identical(@ledger, old @ledger) }
   claim every peer in 0..@ledger.account_count {
     @ledger.link(peer).sent == (old @ledger).link(peer).sent or asks(result, peer)
   }

@@ -1,5 +1,7 @@
 // All the accounts, and the statements in flight between them. Its methods are all that can happen
 // to those, so its claims hold for any order of deliveries, losses, duplicates and restarts.
+part exposure
+
 import ./account { Account, Action, Notice, Stage, Statement }
 import ./ledger { Link }
 import ./roster { AccountId, Roster }
@@ -9,6 +11,8 @@ pub type Federation {
   pub readonly accounts: List<Account>,
   pub readonly in_flight: List<Statement> = [],
   pub readonly stage: Stage = :open,
+  // For each account, during a recall.
+  pub readonly at_risk: ProofOnly<List<Bool>> = proof_only([]),
 }
   claim @accounts.size == @roster.members.size
   claim every id in 0..@accounts.size { has_terms_of(@roster, id, @accounts[id]) }
@@ -41,12 +45,26 @@ pub type Federation {
     }
   }
 
+  // A recall only reaches accounts that are at risk, as are all that they have passed units to.
+  claim every from in 0..@accounts.size {
+    every to in 0..@accounts.size {
+      @accounts[to].owed(from) <= @accounts[from].asked(to)
+        and (is_marked(@at_risk, to) or @accounts[from].asked(to) == 0)
+        and (is_marked(@at_risk, to)
+          or not is_marked(@at_risk, from)
+          or not @accounts[from].supports(to))
+    }
+  }
+
+  claim @stage is :recalling or @at_risk.is_empty()
+
   // A statement may be out of date, but it never overstates a total or a height.
   claim every statement in @in_flight {
     statement.from < @accounts.size
       and statement.to < @accounts.size
       and statement.sent <= @accounts[statement.from].ledger.link(statement.to).sent
       and statement.received <= @accounts[statement.from].ledger.link(statement.to).received
+      and statement.asked <= min(statement.sent, @accounts[statement.from].asked(statement.to))
       and statement.owed <= @accounts[statement.from].owed(statement.to)
       and statement.height <= @accounts[statement.from].height
   }
@@ -89,8 +107,25 @@ pub fn Federation.new(take roster: Roster) -> Federation {
 // stands until they have all settled.
 pub fn Federation.begin_recall(edit self, next: Roster) {
   require @in_flight.is_empty(), next.members.size >= @accounts.size
+  proved require @is_settled()
   claim identical(@roster, old @roster) and @stage is :recalling
+  claim every id, holder in @accounts {
+    holder.is_recognized() == (old @accounts)[id].is_recognized()
+      and is_marked(@at_risk, id) == (old self).is_downstream(next, id)
+  }
 
+  prove every from in 0..@accounts.size {
+    every to in 0..@accounts.size {
+      if @link(from, to).inflow() < 0
+          and (@is_downstream(next, from) or next.capacity(from, to) < -@link(from, to).inflow()) {
+        @is_downstream(next, to)
+      }
+    }
+  } by {
+    @risk_runs_downstream(next, from, to)
+  }
+
+  @at_risk = proof_only(range_list(0, @accounts.size).map(id => @is_downstream(next, id)))
   @stage = :recalling
   for id, edit holder in @accounts {
     invariant @accounts.size == old @accounts.size
@@ -98,7 +133,10 @@ pub fn Federation.begin_recall(edit self, next: Roster) {
       later.id == other
         and later.ceiling == (old @accounts)[other].ceiling
         and identical(later.ledger, (old @accounts)[other].ledger)
-        and (other >= id or (later.stage is :recalling and later.has_heard_nothing()))
+        and (other >= id
+          or (later.stage is :recalling
+            and later.has_heard_nothing()
+            and later.only_recalls_excess(next.members[other])))
     }
 
     holder.begin_recall(next.members[id])
@@ -172,13 +210,16 @@ pub spec fn Federation.is_quiet(self) -> Bool {
   }
 }
 
-// True if the roster and the stage are the same, and only a recall has undone a recognition.
+// True if the roster and the stage are the same, and only those at risk have lost recognition.
 pub spec fn Federation.follows(self, earlier: Federation) -> Bool {
-  identical(@roster, earlier.roster) and @stage == earlier.stage and every id in 0..@accounts.size {
-    @accounts[id].is_recognized()
-      or not earlier.accounts[id].is_recognized()
-      or @stage is :recalling
-  }
+  identical(@roster, earlier.roster)
+    and @stage == earlier.stage
+    and @at_risk == earlier.at_risk
+    and every id in 0..@accounts.size {
+      @accounts[id].is_recognized()
+        or not earlier.accounts[id].is_recognized()
+        or is_marked(@at_risk, id)
+    }
 }
 
 // True if anyone may have a unit, every unit has arrived, and nobody has one to pass on.

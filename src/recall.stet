@@ -23,11 +23,30 @@ fn Recalls.asked_of(self, peer: AccountId) -> Size { total_for(@asked, peer) }
 
 fn Recalls.owed_to(self, peer: AccountId) -> Size { total_for(@owed, peer) }
 
-spec fn Recalls.is_empty(self) -> Bool { @asked.is_empty() and @owed.is_empty() }
+spec fn Recalls.is_empty(self) -> Bool {
+  @asked.is_empty() and @owed.is_empty() and @creditors.is_empty()
+}
 
 // Every message asks this, and most are sent while nothing is recalled.
 fn total_for(totals: Map<AccountId, Size>, peer: AccountId) -> Size {
   if totals.is_empty() { 0 } else { totals.get(peer) else 0 }
+}
+
+// True once a neighbor's recall has reached it.
+pub spec fn Account.is_recalled_from(self) -> Bool {
+  any peer in 0..@ledger.account_count { @owed(peer) > 0 }
+}
+
+// True if the neighbor has units of this account's that it hasn't asked for.
+pub spec fn Account.supports(self, peer: AccountId) -> Bool { @unrecalled(peer) > 0 }
+
+// True if it supports nobody new, and has only recalled units from those that it did support, to
+// meet a recall of its own.
+pub spec fn Account.only_recalled_since(self, earlier: Account) -> Bool {
+  every peer in 0..@ledger.account_count {
+    (earlier.supports(peer) or not @supports(peer))
+      and (@asked(peer) == earlier.asked(peer) or (earlier.supports(peer) and @is_recalled_from()))
+  }
 }
 
 // The units that it has yet to return to each neighbor that's waiting for some.
@@ -40,6 +59,7 @@ pub fn Account.debts(self) -> List<(AccountId, Size)> {
 pub fn Account.begin_recall(edit self, owner: Member) {
   claim @id == old @id and @ceiling == old @ceiling and identical(@ledger, old @ledger)
   claim @stage is :recalling and @has_heard_nothing()
+  claim @only_recalls_excess(owner)
 
   @stage = :recalling
   @is_waiting = false
@@ -50,9 +70,16 @@ pub fn Account.begin_recall(edit self, owner: Member) {
   for peer in peers {
     invariant @id == old @id and @ceiling == old @ceiling and identical(@ledger, old @ledger)
     invariant @stage is :recalling and @has_heard_nothing()
+    invariant @only_recalls_excess(owner)
 
     excess = @unrecalled(peer) - owner.capacity(peer)
     if excess > 0 { @recall(peer, excess) }
+  }
+}
+
+pub spec fn Account.only_recalls_excess(self, owner: Member) -> Bool {
+  every peer in 0..@ledger.account_count {
+    @owed(peer) == 0 and (@asked(peer) == 0 or -@ledger.link(peer).inflow() > owner.capacity(peer))
   }
 }
 
@@ -77,8 +104,15 @@ fn Account.recall(edit self, peer: AccountId, units: Size) {
 
 // Takes in whatever is new in a neighbor's recall, and passes on what it can't meet itself.
 fn Account.accept_recall(edit self, from: AccountId, total: Size) -> List<Notice> {
-  proved require @stage is :recalling
+  proved require @stage is :recalling,
+    from < @ledger.account_count,
+    total <= @ledger.link(from).received
   claim identical(self, Account { ..old self, recalls: @recalls }), @follows(old self)
+  claim @only_recalled_since(old self)
+  claim every peer: AccountId {
+    @owed(peer) == max((old self).owed(peer), if peer == from { total } else { 0 })
+  }
+
   claim @pushes_fit(result)
   claim every peer in 0..@ledger.account_count {
     @asked(peer) == (old self).asked(peer) or asks(result, peer)
@@ -93,7 +127,11 @@ fn Account.accept_recall(edit self, from: AccountId, total: Size) -> List<Notice
 
   while @recalls.left < @own_use() {
     invariant identical(self, Account { ..old self, recalls: @recalls }), @follows(old self)
-    invariant @pushes_fit(notices)
+    invariant @pushes_fit(notices), @only_recalled_since(old self)
+    invariant every peer: AccountId {
+      @owed(peer) == max((old self).owed(peer), if peer == from { total } else { 0 })
+    }
+
     invariant every peer in 0..@ledger.account_count {
       @asked(peer) == (old self).asked(peer) or asks(notices, peer)
     }
@@ -119,7 +157,8 @@ fn Account.own_use(self) -> Size {
 fn Account.pay_debts(edit self) -> List<Notice> {
   proved require @stage is :recalling
   claim @only_sent_since(old self), @pushes_fit(result)
-  claim identical(@memory, old @memory), identical(@recalls.asked, old @recalls.asked)
+  claim identical(@memory, old @memory), @only_recalled_since(old self)
+  claim identical(@recalls, Recalls { ..old @recalls, creditors: @recalls.creditors })
   claim every peer in 0..@ledger.account_count {
     @ledger.link(peer).sent == (old @ledger).link(peer).sent or asks(result, peer)
   }
@@ -128,7 +167,8 @@ fn Account.pay_debts(edit self) -> List<Notice> {
   kept = min(@own_use(), @recalls.left)
   while @ledger.held > kept {
     invariant @only_sent_since(old self), @pushes_fit(notices)
-    invariant identical(@memory, old @memory), identical(@recalls.asked, old @recalls.asked)
+    invariant identical(@memory, old @memory), @only_recalled_since(old self)
+    invariant identical(@recalls, Recalls { ..old @recalls, creditors: @recalls.creditors })
     invariant every peer in 0..@ledger.account_count {
       @ledger.link(peer).sent == (old @ledger).link(peer).sent or asks(notices, peer)
     }

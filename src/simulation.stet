@@ -47,7 +47,7 @@ pub type Simulation {
 
   claim every node in @nodes { node.is_caught_up(@gate) }
 
-  // No round, and no whole run, changes the roster, and only a recall undoes a recognition.
+  // No round, and no whole run, changes the roster, or unseats an editor who isn't at risk.
   claim every method except [follow, begin_stage] { @state().follows((old self).state()) }
 
 pub fn Simulation.new(take roster: Roster, faults: Faults) -> Simulation {
@@ -127,6 +127,14 @@ pub fn Simulation.follow<E>(edit self, name: Str, roster: Roster, watch: fn(Int,
   proved require @state().is_settled()
   claim if succeeds { @state().is_settled() and identical(@state().roster, roster) }
 
+  // Nobody is unseated who had nothing to do with a withdrawn or lowered endorsement. This holds
+  // wherever `watch` stops the step, too.
+  claim every id, holder in (old self).state().accounts {
+    not holder.is_recognized()
+      or @state().accounts[id].is_recognized()
+      or (old self).state().is_downstream(roster, id)
+  }
+
   watch(@round + 1, :step_begins(name))
   @crashes_left = @faults.restarts
   @begin_stage(roster, :recalling)
@@ -152,7 +160,7 @@ fn Simulation.run_until_quiet<E>(edit self, watch: fn(Int, Event) fails E) {
 
 // An idle node remembers nothing outside its accounts, so the nodes can be made afresh.
 fn Simulation.begin_stage(edit self, roster: Roster, stage: Stage) {
-  proved require stage is :recalling or @state().is_quiet()
+  proved require if stage is :recalling { @state().is_settled() } else { @state().is_quiet() }
 
   if stage is :recalling {
     @gate.whole().begin_recall(roster)
