@@ -82,6 +82,15 @@ pub type Account {
     peer < @ledger.account_count and @recalls.owed_to(peer) > 0
   }
 
+  // An editor who has no unit has recalled all that they passed on.
+  claim @ledger.supply > 0
+    or @ledger.held > 0
+    or every peer: AccountId { not is_supported(@ledger, @recalls, peer) }
+
+  claim @stage is not :recalling or every peer: AccountId {
+    not is_supported(@ledger, @recalls, peer) or @recalls.sources.has(peer)
+  }
+
   claim not @is_waiting or @stage is :restoring
 
   // Heights play no part in a recall, and recalls none in the other stages.

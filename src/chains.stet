@@ -17,6 +17,11 @@ pub spec fn is_unbroken(roster: Roster, chain: [AccountId], editor: AccountId) -
     and chain[chain.size - 1] == editor
 }
 
+pub spec fn is_trusted(state: Federation, id: Int) -> Bool {
+  0 <= id < state.accounts.size
+    and (state.roster.members[id].supply > 0 or state.accounts[id].is_recognized())
+}
+
 // True if a unit could go along each chain, all at once, within every supply and capacity.
 pub spec fn fit_together(roster: Roster, listed: [Recognition]) -> Bool {
   every from in 0..roster.members.size {
@@ -50,6 +55,10 @@ pub fn recognitions(state: Federation) -> List<Recognition> {
   }
 
   claim every found in result { is_unbroken(state.roster, found.chain, found.editor) }
+  claim every found in result {
+    every id in found.chain { is_trusted(state, id) }
+  }
+
   claim result.size == state.accounts.count(holder => holder.is_recognized())
   claim fit_together(state.roster, result)
 
@@ -63,6 +72,10 @@ pub fn recognitions(state: Federation) -> List<Recognition> {
     invariant every id in 0..state.accounts.size {
       (id < editor and state.accounts[id].is_recognized())
         == any found in listed { found.editor == id }
+    }
+
+    invariant every found in listed {
+      every id in found.chain { is_trusted(state, id) }
     }
 
     invariant listed.size == state.accounts[..editor].count(earlier => earlier.is_recognized())
@@ -79,6 +92,7 @@ pub fn recognitions(state: Federation) -> List<Recognition> {
 
     if not holder.is_recognized() { continue }
     chain = tracer.shortest_chain(state, editor)
+    proof only_the_trusted_pass_units_on(state)
     spec before = tracer
     tracer.use_up(chain)
     proof chain_keeps_balance(state, before, tracer, chain, editor)
@@ -136,6 +150,10 @@ fn Tracer.shortest_chain(self, state: Federation, editor: AccountId) -> List<Acc
   proved require editor < state.accounts.size, state.accounts[editor].is_recognized()
   claim is_unbroken(state.roster, result, editor)
   claim @untraced[result[0]] > 0
+  claim every id in result {
+    id == editor or any to in 0..state.accounts.size { guarantees.carried(state, id, to) > 0 }
+  }
+
   claim every from in 0..state.accounts.size {
     every to in 0..state.accounts.size { crossings(result, from, to) <= @left(state, from, to) }
   }
@@ -203,6 +221,7 @@ fn follow(
   require founder < roster.members.size, roster.members[founder].is_founder()
   proved require are_endorsements(roster, next), lead_to(editor, next), next.has(founder)
   claim is_unbroken(roster, result, editor) and result[0] == founder
+  claim every id in result { id == editor or next.has(id) }
   claim every from: AccountId {
     every to: AccountId { crossings(result, from, to) <= Int(next.get(from) == to) }
   }
@@ -210,7 +229,7 @@ fn follow(
   var chain: List<AccountId> = [founder], last = founder
   while last != editor {
     invariant is_unbroken(roster, chain, last) and chain[0] == founder
-    invariant last == editor or next.has(last)
+    invariant every id in chain { id == editor or next.has(id) }
     invariant every from: AccountId {
       every to: AccountId {
         crossings(chain, from, to)

@@ -38,7 +38,18 @@ pub spec fn Account.is_recalled_from(self) -> Bool {
 }
 
 // True if the neighbor has units of this account's that it hasn't asked for.
-pub spec fn Account.supports(self, peer: AccountId) -> Bool { @unrecalled(peer) > 0 }
+pub spec fn Account.supports(self, peer: AccountId) -> Bool {
+  is_supported(@ledger, @recalls, peer)
+}
+
+spec fn is_supported(ledger: Ledger, recalls: Recalls, peer: AccountId) -> Bool {
+  ledger.link(peer).sent > max(ledger.link(peer).received, recalls.asked_of(peer))
+}
+
+// True if it owes nothing, will have a unit for its own use, or has recalled all that it can.
+spec fn Account.has_recalled_enough(self) -> Bool {
+  @recalls.creditors.is_empty() or @recalls.left >= @own_use() or @recalls.sources.is_empty()
+}
 
 // True if it supports nobody new, and has only recalled units from those that it did support, to
 // meet a recall of its own.
@@ -57,16 +68,16 @@ pub fn Account.debts(self) -> List<(AccountId, Size)> {
 // Recalls whatever its endorsements carry beyond the capacities that `owner` now gives them. Every
 // account has to do this together, while no statement is in flight.
 pub fn Account.begin_recall(edit self, owner: Member) {
+  require @stage is :open
   claim @id == old @id and @ceiling == old @ceiling and identical(@ledger, old @ledger)
   claim @stage is :recalling and @has_heard_nothing()
   claim @only_recalls_excess(owner)
 
-  @stage = :recalling
-  @is_waiting = false
-  @height = 0
-  @memory = Memory {}
   peers = @ledger.links.keys()
   @recalls = Recalls { left: @ledger.held, sources: peers, was_recognized: @is_recognized() }
+  @stage = :recalling
+  @height = 0
+  @memory = Memory {}
   for peer in peers {
     invariant @id == old @id and @ceiling == old @ceiling and identical(@ledger, old @ledger)
     invariant @stage is :recalling and @has_heard_nothing()
@@ -108,7 +119,7 @@ fn Account.accept_recall(edit self, from: AccountId, total: Size) -> List<Notice
     from < @ledger.account_count,
     total <= @ledger.link(from).received
   claim identical(self, Account { ..old self, recalls: @recalls }), @follows(old self)
-  claim @only_recalled_since(old self)
+  claim @only_recalled_since(old self), @has_recalled_enough()
   claim every peer: AccountId {
     @owed(peer) == max((old self).owed(peer), if peer == from { total } else { 0 })
   }
@@ -118,14 +129,15 @@ fn Account.accept_recall(edit self, from: AccountId, total: Size) -> List<Notice
     @asked(peer) == (old self).asked(peer) or asks(result, peer)
   }
 
-  var notices = List<Notice>()
-  if total <= @owed(from) { return notices }
-  earlier_debt = @debt(from)
-  @recalls.owed[from] = total
-  @recalls.left -= @debt(from) - earlier_debt
-  if earlier_debt == 0 { @recalls.creditors.push_back(from) }
+  if total > @owed(from) {
+    earlier_debt = @debt(from)
+    @recalls.owed[from] = total
+    @recalls.left -= @debt(from) - earlier_debt
+    if earlier_debt == 0 { @recalls.creditors.push_back(from) }
+  }
 
-  while @recalls.left < @own_use() {
+  var notices = List<Notice>()
+  while not @recalls.creditors.is_empty() and @recalls.left < @own_use() {
     invariant identical(self, Account { ..old self, recalls: @recalls }), @follows(old self)
     invariant @pushes_fit(notices), @only_recalled_since(old self)
     invariant every peer: AccountId {
@@ -137,6 +149,7 @@ fn Account.accept_recall(edit self, from: AccountId, total: Size) -> List<Notice
     }
 
     peer = @recalls.sources.last() else break
+    prove @owed(@recalls.creditors[0]) > 0 and @is_recalled_from()
     units = min(@own_use() - @recalls.left, @unrecalled(peer))
     if units <= 0 {
       _ = @recalls.sources.pop()
@@ -155,7 +168,7 @@ fn Account.own_use(self) -> Size {
 }
 
 fn Account.pay_debts(edit self) -> List<Notice> {
-  proved require @stage is :recalling
+  proved require @stage is :recalling, @has_recalled_enough()
   claim @only_sent_since(old self), @pushes_fit(result)
   claim identical(@memory, old @memory), @only_recalled_since(old self)
   claim identical(@recalls, Recalls { ..old @recalls, creditors: @recalls.creditors })
@@ -166,7 +179,7 @@ fn Account.pay_debts(edit self) -> List<Notice> {
   var notices = List<Notice>()
   kept = min(@own_use(), @recalls.left)
   while @ledger.held > kept {
-    invariant @only_sent_since(old self), @pushes_fit(notices)
+    invariant @only_sent_since(old self), @pushes_fit(notices), @has_recalled_enough()
     invariant identical(@memory, old @memory), @only_recalled_since(old self)
     invariant identical(@recalls, Recalls { ..old @recalls, creditors: @recalls.creditors })
     invariant every peer in 0..@ledger.account_count {

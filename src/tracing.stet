@@ -225,3 +225,12 @@ proof fn search_cannot_run_dry(
     )
   }
 }
+
+proof fn only_the_trusted_pass_units_on(state: Federation) {
+  require state.is_settled()
+  claim every from in 0..state.accounts.size {
+    every to in 0..state.accounts.size {
+      guarantees.carried(state, from, to) == 0 or is_trusted(state, from)
+    }
+  }
+}
