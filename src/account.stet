@@ -91,7 +91,7 @@ pub type Account {
     not is_supported(@ledger, @recalls, peer) or @recalls.sources.has(peer)
   }
 
-  claim not @is_waiting or @stage is :restoring
+  claim not @is_waiting or (@stage is :restoring and @ledger.supply == 0 and @ledger.held == 0)
 
   // Heights play no part in a recall, and recalls none in the other stages.
   claim if @stage is :recalling { @height == 0 } else { @recalls.is_empty() }
@@ -126,9 +126,12 @@ pub fn Account.new(roster: Roster, id: AccountId, ceiling: Size) -> Account {
 // account has to do this together, while no statement is in flight.
 pub fn Account.revise(edit self, owner: Member, account_count: Size, ceiling: Size, stage: Stage) {
   require stage is not :recalling, (owner.supply > 0) == (@ledger.supply > 0)
+  require stage is :open or @recalls.was_recognized or not @is_recognized()
   claim @id == old @id and @ceiling == ceiling and @stage == stage
   claim @ledger.account_count == account_count and @ledger.supply == owner.supply
   claim @height == 0 or @is_waiting
+  claim @is_waiting
+    == (stage is :restoring and @ledger.supply == 0 and not (old self).was_recognized())
 
   // Only a raise changes what it holds, and by just the difference.
   claim @ledger.held == old @ledger.held + (owner.supply - old @ledger.supply)
@@ -196,6 +199,7 @@ pub spec fn Account.follows(self, earlier: Account) -> Bool {
     and @ceiling == earlier.ceiling
     and @stage == earlier.stage
     and @is_waiting == earlier.is_waiting
+    and @was_recognized() == earlier.was_recognized()
     and @height >= earlier.height
     and @ledger.follows(earlier.ledger)
     and (@is_recognized() or not earlier.is_recognized() or @is_recalled_from())
@@ -307,7 +311,7 @@ pub fn Account.receive(edit self, statement: Statement) -> List<Notice> {
 
   // The sender took this account to be lower than it is. Keeping the units would give it room to
   // send to a neighbor that may be far below it, and heights would no longer measure routes.
-  if units > 0 and statement.height < @height {
+  if units > 0 and (statement.height < @height or @is_waiting) {
     @ledger.send(sender, units)
     notices.push(Notice { to: sender, action: :refuse(units) })
   }

@@ -1,5 +1,5 @@
 // Traces each recognized editor's unit back to the founder who supplied it.
-part tracing, optimum
+part tracing, optimum, precedence
 
 import ./federation { Federation }
 import ./guarantees

@@ -111,6 +111,7 @@ pub fn Federation.begin_recall(edit self, next: Roster) {
   claim identical(@roster, old @roster) and @stage is :recalling
   claim every id, holder in @accounts {
     holder.is_recognized() == (old @accounts)[id].is_recognized()
+      and holder.was_recognized() == holder.is_recognized()
       and is_marked(@at_risk, id) == (old self).is_downstream(next, id)
   }
 
@@ -136,7 +137,8 @@ pub fn Federation.begin_recall(edit self, next: Roster) {
         and (other >= id
           or (later.stage is :recalling
             and later.has_heard_nothing()
-            and later.only_recalls_excess(next.members[other])))
+            and later.only_recalls_excess(next.members[other])
+            and later.was_recognized() == later.is_recognized()))
     }
 
     holder.begin_recall(next.members[id])
@@ -150,6 +152,22 @@ pub fn Federation.revise(edit self, take roster: Roster, stage: Stage) {
   claim identical(@roster, old roster) and @stage == stage
   claim every id, holder in old @accounts {
     @accounts[id].is_recognized() == holder.is_recognized()
+  }
+
+  // Those who wait are the editors who weren't recognized when the step began.
+  claim if stage is :restoring {
+    every id, holder in @accounts {
+      holder.is_waiting
+        == if id < old @accounts.size {
+          (old @accounts)[id].ledger.supply == 0 and not (old @accounts)[id].was_recognized()
+        } else {
+          holder.ledger.supply == 0
+        }
+    }
+  }
+
+  claim every id, holder in old @accounts {
+    (@accounts[id].ledger.supply > 0) == (holder.ledger.supply > 0)
   }
 
   ceiling = account.ceiling(roster)
@@ -185,9 +203,12 @@ pub fn Federation.revise(edit self, take roster: Roster, stage: Stage) {
 }
 
 spec fn is_blank(holder: Account, id: Int) -> Bool {
-  holder.id == id and holder.stage is :open and every peer: AccountId {
-    holder.ledger.link(peer).sent == 0 and holder.ledger.link(peer).received == 0
-  }
+  holder.id == id
+    and holder.stage is :open
+    and not holder.was_recognized()
+    and every peer: AccountId {
+      holder.ledger.link(peer).sent == 0 and holder.ledger.link(peer).received == 0
+    }
 }
 
 spec fn is_revision(later: Account, earlier: Account, roster: Roster, stage: Stage) -> Bool {
@@ -195,6 +216,9 @@ spec fn is_revision(later: Account, earlier: Account, roster: Roster, stage: Sta
     and later.stage == stage
     and later.has_heard_nothing()
     and (later.height == 0 or later.is_waiting)
+    and (later.ledger.supply > 0) == (earlier.ledger.supply > 0)
+    and later.is_waiting
+      == (stage is :restoring and earlier.ledger.supply == 0 and not earlier.was_recognized())
     and later.is_recognized() == earlier.is_recognized()
     and every peer: AccountId {
       later.ledger.link(peer).sent == max(earlier.ledger.link(peer).sent, earlier.owed(peer))
@@ -210,29 +234,34 @@ pub spec fn Federation.is_quiet(self) -> Bool {
   }
 }
 
-// True if the roster and the stage are the same, and only those at risk have lost recognition.
+// True if it's the same stage of the same step, and only those at risk have lost recognition.
 pub spec fn Federation.follows(self, earlier: Federation) -> Bool {
   identical(@roster, earlier.roster)
     and @stage == earlier.stage
     and @at_risk == earlier.at_risk
     and every id in 0..@accounts.size {
-      @accounts[id].is_recognized()
-        or not earlier.accounts[id].is_recognized()
-        or is_marked(@at_risk, id)
+      (@accounts[id].is_recognized()
+          or not earlier.accounts[id].is_recognized()
+          or is_marked(@at_risk, id))
+        and @accounts[id].was_recognized() == earlier.accounts[id].was_recognized()
+        and @accounts[id].is_waiting == earlier.accounts[id].is_waiting
     }
 }
 
-// True if anyone may have a unit, every unit has arrived, and nobody has one to pass on.
-pub spec fn Federation.is_settled(self) -> Bool {
-  @stage is :open and every from in 0..@accounts.size {
+// True if the nodes are at rest in the last stage, when anyone may have a unit.
+pub spec fn Federation.is_settled(self) -> Bool { @stage is :open and @is_at_rest() }
+
+// True if nothing is being recalled, every unit has arrived, and nobody has one to pass on.
+pub spec fn Federation.is_at_rest(self) -> Bool {
+  @stage is not :recalling and every from in 0..@accounts.size {
     @accounts[from].is_at_rest()
       and every to in 0..@accounts.size { @link(from, to).sent == @link(to, from).received }
   }
 }
 
-pub proof fn Federation.quiet_is_settled(self) {
-  require @is_quiet(), @stage is :open
-  claim @is_settled()
+pub proof fn Federation.quiet_is_at_rest(self) {
+  require @is_quiet(), @stage is not :recalling
+  claim @is_at_rest()
 }
 
 // Starts or restarts an account.

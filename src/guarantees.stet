@@ -36,7 +36,7 @@ pub proof fn settled_units_add_up(state: Federation) {
 
 // Then an account has its supply and what endorsements carry to it, less what they carry away.
 pub proof fn settled_books_balance(state: Federation, id: Int) {
-  require state.is_settled(), 0 <= id < state.accounts.size
+  require state.is_at_rest(), 0 <= id < state.accounts.size
   claim state.accounts[id].ledger.held
     == state.accounts[id].ledger.supply
       + everyone(state).sum(peer => carried(state, peer, id) - carried(state, id, peer))
@@ -163,7 +163,7 @@ spec fn carried_from(state: Federation, senders: [Int], to: Int) -> Int {
 // The steps of their proofs.
 
 proof fn all_units_are_held(state: Federation) {
-  require state.is_settled()
+  require state.is_at_rest()
   claim everyone(state).sum(id => held(state, id)) == everyone(state).sum(id => supply(state, id))
 
   units_are_conserved(state)

@@ -1,15 +1,31 @@
 // The nodes recognize as many editors as anyone could, even with the whole roster in hand.
 part of chains
 
-// `rival` is any other way to give editors a unit each, within the supplies and the capacities.
-pub proof fn no_routing_recognizes_more(state: Federation, rival: [Recognition]) {
-  require state.is_settled()
-  require every found in rival {
-    is_unbroken(state.roster, found.chain, found.editor)
-      and state.roster.members[found.editor].supply == 0
-  }
+// True if it's a way to give editors a unit each, within the supplies and the capacities.
+pub spec fn is_routing(roster: Roster, listed: [Recognition]) -> Bool {
+  (every found in listed {
+    is_unbroken(roster, found.chain, found.editor) and roster.members[found.editor].supply == 0
+  })
+    and listed.all_distinct(found => found.editor)
+    and fit_together(roster, listed)
+}
 
-  require rival.all_distinct(found => found.editor), fit_together(state.roster, rival)
+pub proof fn no_routing_recognizes_more(state: Federation, rival: [Recognition]) {
+  require state.is_settled(), is_routing(state.roster, rival)
+  claim rival.size <= state.accounts.count(holder => holder.is_recognized())
+
+  no_routing_restores_more(state, rival)
+}
+
+spec fn avoids_the_waiting(state: Federation, listed: [Recognition]) -> Bool {
+  every found in listed {
+    every id in found.chain { not guarantees.is_waiting(state, id) }
+  }
+}
+
+// The same holds after a step's restoring stage, among those who take part in it.
+proof fn no_routing_restores_more(state: Federation, rival: [Recognition]) {
+  require state.is_at_rest(), is_routing(state.roster, rival), avoids_the_waiting(state, rival)
   claim rival.size <= state.accounts.count(holder => holder.is_recognized())
 
   spec ids = guarantees.everyone(state)
@@ -55,10 +71,18 @@ spec fn gain_if_cut_off(state: Federation, rival: [Recognition], id: Int) -> Int
 }
 
 proof fn cut_off_group_gains_nothing(state: Federation, rival: [Recognition]) {
-  require state.is_settled(), fit_together(state.roster, rival)
+  require state.is_at_rest(), fit_together(state.roster, rival), avoids_the_waiting(state, rival)
   claim guarantees.everyone(state).sum(id => gain_if_cut_off(state, rival, id)) <= 0
 
   guarantees.excluded_are_cut_off(state)
+  prove every from in guarantees.everyone(state) {
+    every to in guarantees.everyone(state) {
+      if guarantees.is_waiting(state, to) { moved(state, rival, from, to) == 0 }
+    }
+  } by {
+    avoided_account_is_unused(rival, from, to)
+  }
+
   sums.closed_group_gains_nothing(
     guarantees.everyone(state),
     id => guarantees.is_cut_off(state, id),
@@ -68,13 +92,15 @@ proof fn cut_off_group_gains_nothing(state: Federation, rival: [Recognition]) {
 }
 
 proof fn extra_recognition_is_a_gain(state: Federation, rival: [Recognition], id: Int) {
-  require state.is_settled(), 0 <= id < state.accounts.size
+  require state.is_at_rest(), 0 <= id < state.accounts.size
   require every found in rival {
     is_unbroken(state.roster, found.chain, found.editor)
       and state.roster.members[found.editor].supply == 0
   }
 
-  require rival.all_distinct(found => found.editor), fit_together(state.roster, rival)
+  require rival.all_distinct(found => found.editor),
+    fit_together(state.roster, rival),
+    avoids_the_waiting(state, rival)
   claim ends_at(rival, id) <= Int(is_recognized(state, id)) + gain_if_cut_off(state, rival, id)
 
   guarantees.excluded_are_cut_off(state)
@@ -83,7 +109,7 @@ proof fn extra_recognition_is_a_gain(state: Federation, rival: [Recognition], id
 }
 
 proof fn gain_is_change_in_holdings(state: Federation, rival: [Recognition], id: Int) {
-  require state.is_settled(), 0 <= id < state.accounts.size
+  require state.is_at_rest(), 0 <= id < state.accounts.size
   require every found in rival { is_unbroken(state.roster, found.chain, found.editor) }
   claim gain(state, rival, id) + state.accounts[id].ledger.held
     == state.accounts[id].ledger.supply - starts_at(rival, id) + ends_at(rival, id)
@@ -138,4 +164,21 @@ proof fn each_chain_ends_once(listed: [Recognition], account_count: Int) {
       id => ends_at(rest, id),
     )
   }
+}
+
+proof fn avoided_account_is_unused(listed: [Recognition], from: Int, to: Int) {
+  require every found in listed {
+    every id in found.chain { id != to }
+  }
+
+  claim uses(listed, from, to) == 0
+
+  prove every found in listed { crossings(found.chain, from, to) == 0 } by {
+    avoided_account_is_not_entered(found.chain, from, to)
+  }
+}
+
+proof fn avoided_account_is_not_entered(chain: [AccountId], from: Int, to: Int) {
+  require every id in chain { id != to }
+  claim crossings(chain, from, to) == 0
 }

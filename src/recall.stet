@@ -32,6 +32,8 @@ fn total_for(totals: Map<AccountId, Size>, peer: AccountId) -> Size {
   if totals.is_empty() { 0 } else { totals.get(peer) else 0 }
 }
 
+pub spec fn Account.was_recognized(self) -> Bool { @recalls.was_recognized }
+
 // True once a neighbor's recall has reached it.
 pub spec fn Account.is_recalled_from(self) -> Bool {
   any peer in 0..@ledger.account_count { @owed(peer) > 0 }
@@ -71,7 +73,7 @@ pub fn Account.begin_recall(edit self, owner: Member) {
   require @stage is :open
   claim @id == old @id and @ceiling == old @ceiling and identical(@ledger, old @ledger)
   claim @stage is :recalling and @has_heard_nothing()
-  claim @only_recalls_excess(owner)
+  claim @only_recalls_excess(owner), @was_recognized() == @is_recognized()
 
   peers = @ledger.links.keys()
   @recalls = Recalls { left: @ledger.held, sources: peers, was_recognized: @is_recognized() }
@@ -81,7 +83,7 @@ pub fn Account.begin_recall(edit self, owner: Member) {
   for peer in peers {
     invariant @id == old @id and @ceiling == old @ceiling and identical(@ledger, old @ledger)
     invariant @stage is :recalling and @has_heard_nothing()
-    invariant @only_recalls_excess(owner)
+    invariant @only_recalls_excess(owner), @was_recognized() == @is_recognized()
 
     excess = @unrecalled(peer) - owner.capacity(peer)
     if excess > 0 { @recall(peer, excess) }

@@ -18,7 +18,7 @@ pub proof fn no_spare_unit_can_reach_the_excluded(state: Federation, route: [Int
 
 // The excluded editors are all in a group that has no spare unit, and that no more can enter.
 pub proof fn excluded_are_cut_off(state: Federation) {
-  require state.is_settled()
+  require state.is_at_rest()
   claim every id in everyone(state) {
     if is_cut_off(state, id) { not has_spare_unit(state, id) } else { not is_excluded(state, id) }
   }
@@ -53,18 +53,28 @@ spec fn has_spare_unit(state: Federation, id: Int) -> Bool {
   supply(state, id) > 0 and held(state, id) > 0
 }
 
+// Nobody is waiting once the nodes have settled.
+pub spec fn is_waiting(state: Federation, id: Int) -> Bool {
+  exists(state, id) and state.accounts[id].is_waiting
+}
+
 spec fn is_excluded(state: Federation, id: Int) -> Bool {
-  exists(state, id) and supply(state, id) == 0 and not is_recognized(state, id)
+  exists(state, id)
+    and supply(state, id) == 0
+    and not is_recognized(state, id)
+    and not is_waiting(state, id)
 }
 
 spec fn can_carry_more(state: Federation, from: Int, to: Int) -> Bool {
-  carried(state, from, to) < capacity(state, from, to) or carried(state, to, from) > 0
+  not is_waiting(state, to)
+    and (carried(state, from, to) < capacity(state, from, to) or carried(state, to, from) > 0)
 }
 
 // The steps of their proofs.
 
+// An editor who's waiting takes no part, and so fills no level.
 spec fn height(state: Federation, id: Int) -> Int {
-  if exists(state, id) { state.accounts[id].height } else { 0 }
+  if is_waiting(state, id) { -1 } else if exists(state, id) { state.accounts[id].height } else { 0 }
 }
 
 spec fn is_occupied(state: Federation, level: Int) -> Bool {
@@ -84,7 +94,7 @@ spec fn gap(state: Federation) -> Int {
 }
 
 proof fn gap_divides_spare_from_excluded(state: Federation, excluded: Int) {
-  require state.is_settled(), is_excluded(state, excluded)
+  require state.is_at_rest(), is_excluded(state, excluded)
   claim not is_occupied(state, gap(state))
   claim every id in everyone(state) { not is_excluded(state, id) or height(state, id) < gap(state) }
   claim every id in everyone(state) {
@@ -101,7 +111,7 @@ proof fn gap_divides_spare_from_excluded(state: Federation, excluded: Int) {
 }
 
 proof fn stays_above_gap(state: Federation, route: [Int], at: Int) {
-  require state.is_settled(), not is_occupied(state, gap(state))
+  require state.is_at_rest(), not is_occupied(state, gap(state))
   require 0 <= at < route.size, height(state, route[0]) > gap(state)
   require every step in 1..route.size { can_carry_more(state, route[step - 1], route[step]) }
   claim height(state, route[at]) > gap(state)
@@ -114,7 +124,7 @@ proof fn stays_above_gap(state: Federation, route: [Int], at: Int) {
 }
 
 proof fn no_step_crosses_gap(state: Federation, from: Int, to: Int) {
-  require state.is_settled(), not is_occupied(state, gap(state))
+  require state.is_at_rest(), not is_occupied(state, gap(state))
   require height(state, from) > gap(state), can_carry_more(state, from, to)
   claim height(state, to) > gap(state)
 
@@ -125,7 +135,7 @@ proof fn no_step_crosses_gap(state: Federation, from: Int, to: Int) {
 // A founder below the ceiling keeps units only after giving out one for every account, which is
 // more than the editors can hold.
 proof fn spare_units_wait_at_ceiling(state: Federation, founder: Int) {
-  require state.is_settled(), has_spare_unit(state, founder)
+  require state.is_at_rest(), has_spare_unit(state, founder)
   claim state.accounts[founder].height >= state.accounts[founder].ceiling
 
   spec all = everyone(state)
@@ -145,7 +155,7 @@ proof fn spare_units_wait_at_ceiling(state: Federation, founder: Int) {
 
 // There are too few accounts to fill every height up to the ceiling.
 proof fn ceiling_is_above_gap(state: Federation, founder: Int, excluded: Int) {
-  require state.is_settled(), has_spare_unit(state, founder), is_excluded(state, excluded)
+  require state.is_at_rest(), has_spare_unit(state, founder), is_excluded(state, excluded)
   require state.accounts[founder].height >= state.accounts[founder].ceiling
   claim gap(state) <= height(state, founder)
 
@@ -175,7 +185,7 @@ proof fn levels_need_accounts(state: Federation, limit: Int) {
 
 // Only founders and recognized editors rise, and a founder's spare unit recognizes nobody.
 proof fn few_accounts_rise(state: Federation, founder: Int, limit: Int) {
-  require state.is_settled(), has_spare_unit(state, founder)
+  require state.is_at_rest(), has_spare_unit(state, founder)
   claim raised_count(state, limit)
     < state.roster.members.count(member => member.supply > 0)
       + state.roster.members.sum(member => member.supply)

@@ -2,6 +2,7 @@
 // fault, so a run can be repeated exactly.
 import random
 import ./account { Stage }
+import ./chains
 import ./event { Event, Totals }
 import ./federation { Federation }
 import ./gate { Gate }
@@ -119,7 +120,7 @@ pub fn Simulation.run<E>(edit self, watch: fn(Int, Event) fails E) {
   }
 
   prove @state().is_quiet()
-  proof @state().quiet_is_settled()
+  proof @state().quiet_is_at_rest()
 }
 
 // Carries on from a finished run, until the nodes have settled on the roster that a step leaves.
@@ -135,6 +136,11 @@ pub fn Simulation.follow<E>(edit self, name: Str, roster: Roster, watch: fn(Int,
       or (old self).state().is_downstream(roster, id)
   }
 
+  claim if succeeds {
+    chains.earlier_editors_come_first((old self).state(), @state())
+  }
+
+  spec before = @state()
   watch(@round + 1, :step_begins(name))
   @crashes_left = @faults.restarts
   @begin_stage(roster, :recalling)
@@ -145,8 +151,12 @@ pub fn Simulation.follow<E>(edit self, name: Str, roster: Roster, watch: fn(Int,
 
   @begin_stage(roster, :restoring)
   @run_until_quiet(watch)
+  proof @state().quiet_is_at_rest()
+  spec restored = @state()
+
   @begin_stage(roster, :open)
   @run(watch)
+  proof chains.restoring_puts_them_first(before, restored, @state())
 }
 
 // The crashes that are left can fall in a later stage of the step.

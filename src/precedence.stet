@@ -1,0 +1,56 @@
+// The editors who were recognized before a step come first.
+part of chains
+
+// True if at least as many keep recognition as could by chains through only founders and each
+// other, within the supplies and capacities that stand after the step.
+pub spec fn earlier_editors_come_first(before: Federation, after: Federation) -> Bool {
+  opaque
+
+  every rival: List<Recognition> {
+    if is_routing(after.roster, rival) and passes_only_the_trusted(before, rival) {
+      rival.size <= kept_count(before, after)
+    }
+  }
+}
+
+spec fn passes_only_the_trusted(state: Federation, listed: [Recognition]) -> Bool {
+  every found in listed {
+    every id in found.chain { is_trusted(state, id) }
+  }
+}
+
+spec fn kept_count(before: Federation, after: Federation) -> Int {
+  guarantees.everyone(after).count(id => is_recognized(before, id) and is_recognized(after, id))
+}
+
+// The restoring stage recognizes as many as it can while everyone else waits, and they stay so.
+pub proof fn restoring_puts_them_first(
+  before: Federation,
+  restored: Federation,
+  after: Federation,
+) {
+  require restored.is_at_rest(), identical(restored.roster, after.roster)
+  require every id, holder in restored.accounts {
+    not (is_trusted(before, id) and holder.is_waiting)
+      and (not holder.is_recognized()
+        or (is_recognized(before, id) and after.accounts[id].is_recognized()))
+  }
+
+  claim earlier_editors_come_first(before, after)
+
+  spec ids = guarantees.everyone(after)
+  sum_le(
+    ids,
+    id => Int(is_recognized(restored, id)),
+    id => Int(is_recognized(before, id) and is_recognized(after, id)),
+  )
+  prove ids.count(id => is_recognized(restored, id))
+    == restored.accounts.count(holder => holder.is_recognized())
+  prove every rival: List<Recognition> {
+    if is_routing(after.roster, rival) and passes_only_the_trusted(before, rival) {
+      rival.size <= kept_count(before, after)
+    }
+  } by {
+    no_routing_restores_more(restored, rival)
+  }
+}
