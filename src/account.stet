@@ -402,6 +402,7 @@ fn Account.rise(edit self) {
   proved require not @is_at_rest()
   claim @only_sent_since(old self), @kept_step_since(old self)
 
+  // Unless it's a founder below the ceiling, there's always such a neighbor.
   proof @ledger.extra_units_can_go_back()
   open = @ledger.links.filter_map((peer, link) => if link.room() > 0 { peer } else { none })
   lowest = open.map(peer => @heard(peer).height).min()

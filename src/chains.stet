@@ -229,7 +229,6 @@ fn follow(
   var chain: List<AccountId> = [founder], last = founder
   while last != editor {
     invariant is_unbroken(roster, chain, last) and chain[0] == founder
-    invariant every id in chain { id == editor or next.has(id) }
     invariant every from: AccountId {
       every to: AccountId {
         crossings(chain, from, to)

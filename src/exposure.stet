@@ -30,12 +30,6 @@ proof fn Federation.risk_runs_downstream(self, next: Roster, from: Int, to: Int)
   claim if next.capacity(from, to) < -@link(from, to).inflow() { @is_downstream(next, to) }
   claim if @is_downstream(next, from) { @is_downstream(next, to) }
 
-  prove @link(to, from).inflow() > 0
-
-  if next.capacity(from, to) < -@link(from, to).inflow() {
-    @hops_lead_downstream(next, to, Hops { count: 0 })
-  }
-
   prove every hops: Hops {
     if hops.count >= 0 and @is_downstream_by(next, from, hops.count) { @is_downstream(next, to) }
   } by {

@@ -187,7 +187,6 @@ pub fn Federation.revise(edit self, take roster: Roster, stage: Stage) {
 
   spec before = accounts
   for id, edit holder in accounts {
-    invariant accounts.size == before.size
     invariant every other, later in accounts {
       if other < id {
         is_revision(later, before[other], roster, stage)

@@ -172,13 +172,4 @@ proof fn avoided_account_is_unused(listed: [Recognition], from: Int, to: Int) {
   }
 
   claim uses(listed, from, to) == 0
-
-  prove every found in listed { crossings(found.chain, from, to) == 0 } by {
-    avoided_account_is_not_entered(found.chain, from, to)
-  }
-}
-
-proof fn avoided_account_is_not_entered(chain: [AccountId], from: Int, to: Int) {
-  require every id in chain { id != to }
-  claim crossings(chain, from, to) == 0
 }

@@ -39,11 +39,6 @@ pub proof fn restoring_puts_them_first(
   claim earlier_editors_come_first(before, after)
 
   spec ids = guarantees.everyone(after)
-  sum_le(
-    ids,
-    id => Int(is_recognized(restored, id)),
-    id => Int(is_recognized(before, id) and is_recognized(after, id)),
-  )
   prove ids.count(id => is_recognized(restored, id))
     == restored.accounts.count(holder => holder.is_recognized())
   prove every rival: List<Recognition> {

@@ -81,8 +81,6 @@ pub fn Account.begin_recall(edit self, owner: Member) {
   @height = 0
   @memory = Memory {}
   for peer in peers {
-    invariant @id == old @id and @ceiling == old @ceiling and identical(@ledger, old @ledger)
-    invariant @stage is :recalling and @has_heard_nothing()
     invariant @only_recalls_excess(owner), @was_recognized() == @is_recognized()
 
     excess = @unrecalled(peer) - owner.capacity(peer)
@@ -142,10 +140,6 @@ fn Account.accept_recall(edit self, from: AccountId, total: Size) -> List<Notice
   while not @recalls.creditors.is_empty() and @recalls.left < @own_use() {
     invariant identical(self, Account { ..old self, recalls: @recalls }), @follows(old self)
     invariant @pushes_fit(notices), @only_recalled_since(old self)
-    invariant every peer: AccountId {
-      @owed(peer) == max((old self).owed(peer), if peer == from { total } else { 0 })
-    }
-
     invariant every peer in 0..@ledger.account_count {
       @asked(peer) == (old self).asked(peer) or asks(notices, peer)
     }
