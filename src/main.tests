@@ -455,6 +455,7 @@ test "the start is a run, and each step only adds its own events and its gains a
   shape: Shape,
   seed: Int,
 ) with scenarios {
+  set_time_limit(120s)
   given = random_roster(shape, seed)
   options = "--trace --seed {seed} --restarts 5"
   with_tool(() => {

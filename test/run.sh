@@ -29,3 +29,23 @@ awk 'BEGIN {
 }' > line
 "$PROGRAM" run line > out
 expect_line 'Units: 5,000 supplied, 1,000 used, 4,000 left with founders'
+
+# A step that cuts the chain in the middle loses just its far half, and the next wins it back.
+printf 'step cut\nwithdraw u500@c3 u501@c4\nstep mend\nendorse u500@c3 u501@c4 500\n' > changes
+sed 's/^founder u0@c0 5000/founder u0@c0 1000/' line | "$PROGRAM" follow - changes > out
+expect_line 'Step cut: 500 of 1,000 recognized'
+expect_line '  lost: u501@c4 (no chain)'
+expect_line 'Step mend: 1,000 of 1,000 recognized'
+
+# Withdrawing the careless endorsement unseats none of the honest editors.
+"$PROGRAM" invent --editors 150 --fakes 150 --careless 20 > careless
+awk '$1 == "endorse" && $2 !~ /^fake/ && $3 ~ /^fake/ { print "step undo\nwithdraw", $2, $3 }' careless |
+  "$PROGRAM" follow careless - --loss 50 --duplicates 30 --restarts 200 > out
+grep -q '^  lost: fake' out
+if grep '^  lost: editor' out; then exit 1; fi
+
+# Every unit comes back from a huge crowd that was recognized.
+"$PROGRAM" invent --founders 1 --editors 0 --fakes 30000 --careless 30000 > crowd
+printf 'step undo\nwithdraw founder1@en fake1@de\n' | "$PROGRAM" follow crowd - > out
+expect_line 'Start: 30,000 of 30,000 recognized'
+expect_line 'Units: 30,000 supplied, 0 used, 30,000 left with founders'
