@@ -3,7 +3,8 @@
 ## Open questions about the spec
 - Does an endorsement count as "carrying units" if they only went around a ring of endorsements?
   Here it does, since it's in the books, and no node can tell those units from others. But no printed
-  chain shows them.
+  chain shows them, so an editor can lose recognition though no printed chains link them to what was
+  withdrawn. On random tangled rosters, that happened in about 1 of 500 steps that had a loss.
 
 ## Rules that must always hold
 1. Trust units are never created or lost in a transfer, whatever the network drops, repeats or
@@ -42,8 +43,10 @@
 - Founders can be endorsed, and pass on each other's units, but none ends with more than it supplied.
 - Beyond its own accounts and their neighbors, a node knows only two numbers that are fixed for each
   step: how many accounts there are, and the height at which a founder takes its units back.
-- A crash keeps a node's books and heights. It wipes its timers and what it heard of its neighbors'
-  heights and confirmations, and messages that reach the node while it's down are lost.
+- In a step, an editor may lose recognition and regain it, and only the trace shows that. Any step,
+  even an empty one, may change the chain that's printed for an editor who stays recognized.
+- A crash keeps a node's books, recalls and heights. It wipes its timers and what it heard of its
+  neighbors' heights and confirmations, and messages that reach the node while it's down are lost.
 - A message within one community takes one round, and only a crash can lose it.
 - A duplicate can itself be duplicated or lost, and the `Network` line counts those too. So it may
   count a message as lost though an earlier copy arrived.

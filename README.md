@@ -41,7 +41,7 @@ lie one behind another, it names the nearest to the excluded editors that holds 
     tmp/main invent --editors 50 --fakes 200 --careless 3 | tmp/main run -
 
 Each command has a `--help`. The same file and options always give the same run. The exit code is 1
-for a mistake in the file, and 2 for a wrong option, a file that can't be read or lost output.
+for a mistake in a file, and 2 for a wrong option, a file that can't be read or lost output.
 
 A file has these lines, in any order. An account is NAME@COMMUNITY, and exists once it's mentioned.
 
@@ -49,21 +49,69 @@ A file has these lines, in any order. An account is NAME@COMMUNITY, and exists o
     endorse ada@en bob@de 4   # carries up to 4 units from Ada to Bob
     editor hana@ja            # only needed for an account that no other line mentions
 
+## Following changes
+
+`follow` settles a roster as `run` does, and takes the same options. Then the nodes carry on from
+their books through each step in a second file. One of the two files may be `-`.
+
+    step march                  # begins a step, whose lines take effect together
+    endorse ada@en bob@de 2     # adds an endorsement, or sets its capacity
+    withdraw ada@en carl@fr     # removes one that stands
+    founder ada@en 8            # raises a founder's supply to 8
+    editor hana@ja              # mentions an account
+
+A step may be empty, and can change each endorsement or founder only once.
+
+    $ tmp/main follow examples/careless.txt examples/changes.txt
+    Start: 7 of 11 recognized
+    Step february: 8 of 11 recognized
+      gained: hana@ja
+    Step march: 6 of 11 recognized
+      lost: mallory@fr (no chain)
+      lost: sock1@fr (no chain)
+
+    Recognized 6 of 11 editors
+      chloe@fr: ada@en -> chloe@fr
+      ...
+
+The final outcome follows in the form of `run`. `no chain` means that no endorsements lead to the
+editor from a founder, and otherwise a loss is marked `bottleneck`. Those who were recognized before
+a step come first, and any units that remain go to anyone in need. `--restarts` counts the crashes
+in each step. `--trace` prints the events first, and adds a `Network` line for the whole history.
+
+## Limits
+
+- Timing decides any other competition between editors, so the seed can change who is recognized,
+  though not how many. If the supply is short, a fake near a founder can beat a more distant honest
+  editor.
+- Names that merely resemble each other, such as ada@en with a Latin or a Cyrillic a, are separate
+  accounts.
+- Large rosters are slow, as the timings below show.
+
 ## How it works
 
 The nodes run the push-relabel method for maximum flow. Every account has a height, and spare units
 run downhill. An account that's stuck with some rises until it can pass them on or return them.
 Messages carry running totals, so a repeat changes nothing and any later one makes up for a loss.
 
+A step has three stages, and the simulation tells the nodes when all have settled each one.
+
+1. Endorsers recall what a withdrawn or lowered endorsement can no longer carry. An account passes a
+   recall on before it gives up its own unit. Units that only went around a ring of endorsements
+   leave debts that cancel out, and these are written off.
+2. The other changes take effect, and spare units are routed afresh, while the editors who weren't
+   recognized before the step refuse them.
+3. Spare units are routed to anyone.
+
 | In src/ | Has |
 |-|-|
-| ledger, account, node | The rules that a node follows: its books, its routing and its retries |
+| ledger, account, recall, node | The rules that a node follows: its books, routing, recalls and retries |
 | gate | A node's only way to the accounts, which admits it to its own |
 | federation | All that a network can do to the accounts |
 | simulation, event | The seeded network and its crashes |
 | chains, exclusions, report | The outcome |
-| roster, roster_file, invent | The endorsements |
-| guarantees, routes, tracing, optimum, sums | Only proofs |
+| roster, roster_file, change_file, invent | The endorsements, and the changes to them |
+| guarantees, routes, tracing, optimum, exposure, precedence, sums | Only proofs |
 
 Units that nobody can use are slow to come home, so the work can grow as accounts times endorsements,
 and further with many founders or communities. Fakes count as accounts, even if they're excluded.
@@ -75,21 +123,37 @@ and further with many founders or communities. Fakes count as accounts, even if 
 | `invent --editors 6000 --fakes 6000` | 80 seconds |
 | One founder endorses 20,000 editors for 2 units each, and has a unit to spare | 150 seconds |
 
+Each step of `follow` offers the spare units twice, so it takes two or three times as long as a run,
+even if it's empty.
+
+| Roster | Steps | `follow` takes about |
+|-|-|-|
+| `invent --editors 150 --fakes 150` | 100 empty ones | 8 seconds |
+| `invent --editors 1000 --fakes 1000` | One that withdraws the careless endorsement | 6 seconds |
+| The same | 20 empty ones | 95 seconds |
+| `invent --editors 3000 --fakes 3000` | One that withdraws the careless endorsement | 70 seconds |
+| 100,000 fakes, all recognized by one endorsement | Two that lower it, and then withdraw it | 12 seconds |
+
 ## What's proved
 
 These hold at every moment, for any order of deliveries, losses, duplicates and restarts:
 
-- The units that accounts hold and those in transit add up to what the founders supplied. Any
-  message that gets through completes all the transfers that it counts.
-- No endorsement carries more than its capacity, and no push along it is larger than that.
+- The units that accounts hold and those in transit add up to what the founders supplied, so a
+  raise adds just its difference. Any message that gets through completes all the transfers that it
+  counts.
+- No endorsement carries more than its capacity, and no push along it is larger than that. Here and
+  in the next rule, the old capacities stand until a step's units have been recalled.
 - A group without a founder never has more recognized editors than its incoming endorsements can
   carry.
-- A run keeps the roster that was read, and an editor who is recognized stays recognized.
+- A run keeps the roster that was read, and an editor who is recognized in it stays recognized.
+- In a step, an editor loses recognition only if an endorsement that it withdrew or lowered was
+  carrying units, and led to them directly or by others that were carrying units. That goes by the
+  books, which can also have units going around a ring that no printed chain shows.
 - A node changes only its own community's accounts, and sends only their messages. It's only handed
   messages for those, and can't read another account. That last part also rests on a line in
   package.stet, which the compiler enforces.
 
-These hold of every run that ends, whatever its faults were:
+These hold of every run that ends and every step that settles, whatever the faults were:
 
 - No unit is left in transit. Each recognized editor has exactly one, and the founders have the
   rest, none more than it supplied. The three numbers worked out for the `Units` line add up.
@@ -97,13 +161,19 @@ These hold of every run that ends, whatever its faults were:
 - No other way of routing the units within the supplies and capacities could recognize more editors.
 - The search for chains ends and can't panic. It gives one chain for each recognized editor and no
   others, and each leads from a founder to its editor by endorsements in the roster.
-- Those chains fit all the supplies and capacities at once.
+- Those chains fit all the supplies and capacities at once, and pass only through founders and
+  recognized editors.
+- Of the editors who were recognized before a step, at least as many still are as could be by chains
+  through only founders and each other.
 
 Where the proofs stop:
 
-- They don't say that a run ends. Outside the search for chains, they don't rule out a panic either.
-- They start from the roster that the parser returns, and stop at the lists and numbers that the
-  report turns into text.
+- They don't say that a run or a step ends. Outside the search for chains, they don't rule out a
+  panic either.
+- They start from the roster that the parser returns, or that a step's changes leave, and stop at
+  the lists and numbers that the report turns into text.
+- At each stage of a step, the simulation hands every account its own supply and endorsements. No
+  claim says that it hands over no more.
 - They assume that nodes follow the rules, that messages aren't forged or altered, and that what a
   node has saved survives a crash.
 - The nodes add to one list of events, for the trace. None reads it, but nothing enforces that.
@@ -113,14 +183,21 @@ Where the proofs stop:
 The bottlenecks aren't proved. Each run checks that every bottleneck's recognized editors use up its
 limits exactly, and panics if they don't.
 
+The proofs about a step rest on three things that each step checks after its recall, and panics
+without: every endorsement is within its new capacity, writing off debts changes nobody's holdings,
+and no editor has gained recognition.
+
 These are only tested, mostly with random faults on random rosters. Those are either tangles of up
 to 16 accounts, or lines of up to 48 with numbers up to 2^56. test/run.sh runs a few larger ones.
 
 - The nodes settle, without a panic.
 - Each exclusion is explained once, an editor is called unconnected just when no endorsements lead
   to them from a founder, and faults don't change the bottlenecks' groups.
-- The faults that are asked for happen, and the trace tells of each recognition and crash.
+- The faults that are asked for happen, and the trace tells of each recognition, each loss of one and
+  each crash.
+- `follow` starts exactly as `run` does, and later steps don't alter what it reports of earlier ones.
 - Every message takes at least a round.
-- Reading a file, inventing one and printing the outcome.
+- Reading the files, applying a step's changes, inventing a roster, and printing the gains, the
+  losses and the outcome.
 
 The tests also compare the number of recognized editors with a library's maximum flow.
