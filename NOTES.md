@@ -1,14 +1,13 @@
 # Notes
 
 ## Open questions about the spec
-- Does an endorsement count as "carrying units" if they only went around a ring of endorsements?
-  Here it does, since it's in the books, and no node can tell those units from others. But no printed
-  chain shows them, so an editor can lose recognition though no printed chains link them to what was
-  withdrawn. On random tangled rosters, that happened in about 1 of 500 steps that had a loss.
+- May a lowered supply unseat an editor? The ticket doesn't say, and rule 5 forbids it, so here it
+  may not. If the difference can't be freed without breaking that rule, the `founder` line is refused
+  as one that can't be carried out.
 
 ## Rules that must always hold
 1. Trust units are never created or lost in a transfer, whatever the network drops, repeats or
-   reorders, and whichever nodes restart. Raising a founder's supply adds just the difference.
+   reorders, and whichever nodes restart. A change of supply adds or removes just its difference.
 2. No endorsement carries more units than its capacity. Until a step settles, one that it withdrew
    or lowered may carry up to its old capacity.
 3. A group without a founder never gains more recognized editors than its incoming endorsements can
@@ -36,8 +35,11 @@
   two of its accounts differ only in invisible characters, or in how the same accent is encoded.
 - A line ends with LF, CR LF or CR. Any Unicode space parts its words, so a name can't have one.
 - A file is refused if an account endorses itself, or if a founder or an endorsement is given twice.
-- A supply or a capacity is from 1 to 2^56, and the supplies add up to no more than that, even after
-  a raise.
+- A supply or a capacity is from 1 to 2^56, and the supplies add up to no more than that, once a whole
+  step has taken effect.
+- Units that only went around a ring of endorsements count as carried.
+- A founder's supply may be lowered past its spare units. Other founders then take over its editors
+  where they can, and editors whom rule 5 doesn't protect in that step give way.
 - An account in a file of changes is also refused if it only looks like one in the roster.
 - Two steps may have the same name, and `endorse` may set the capacity that already stands.
 - Founders can be endorsed, and pass on each other's units, but none ends with more than it supplied.
