@@ -72,6 +72,9 @@ pub type Account {
   // An editor who still needs a unit is at the bottom, unless they're waiting.
   claim @ledger.supply > 0 or @ledger.held > 0 or @height == 0 or @is_waiting
 
+  // So is an overdrawn founder, and other founders' spare units run down to it.
+  claim not @ledger.is_overdrawn() or @height == 0
+
   // Only units that were sent can be recalled.
   claim every peer: AccountId {
     @recalls.asked_of(peer) <= @ledger.link(peer).sent
@@ -133,7 +136,7 @@ pub fn Account.revise(edit self, owner: Member, account_count: Size, ceiling: Si
   claim @is_waiting
     == (stage is :restoring and @ledger.supply == 0 and not (old self).was_recognized())
 
-  // Only a raise changes what it holds, and by just the difference.
+  // Only a change of supply alters what it holds, and by just the difference.
   claim @ledger.held == old @ledger.held + (owner.supply - old @ledger.supply)
 
   claim every peer: AccountId {

@@ -15,15 +15,15 @@ pub fn parse_changes(roster: Roster, contents: [u8]) -> List<Step> {
     standing: Reader { roster, ids, total_supply: roster.total_supply() },
   }
 
-  for_each_line(contents, words => reader.read_line(words))
+  for_each_line(contents, (number, words) => reader.read_line(number, words))
   reader.steps
 }
 
-fn ChangeReader.read_line(edit self, words: [Str]) {
+fn ChangeReader.read_line(edit self, number: Int, words: [Str]) {
   match words {
     ["step", name] => @begin_step(name)
     ["editor", address] => _ = @account(address)
-    ["founder", address, units] => @read_raise(address, parse_units(units))
+    ["founder", address, units] => @read_supply(number, address, parse_units(units))
     ["endorse", endorser, endorsed, units] => {
       (from, to) = @endorsement(endorser, endorsed)
       @record(:endorse(from, to, parse_units(units)))
@@ -44,14 +44,16 @@ fn ChangeReader.begin_step(edit self, name: Str) {
   @founders = Set()
 }
 
-fn ChangeReader.read_raise(edit self, address: Str, supply: Size) {
+fn ChangeReader.read_supply(edit self, line_number: Int, address: Str, supply: Size) {
   founder = @account(address)
   if not @founders.add(founder) { fail Problem.changed_twice }
   earlier = @standing.roster.members[founder].supply
-  if not 0 < earlier < supply { fail Problem.not_a_raise }
+  if earlier == 0 { fail Problem.not_a_founder }
+  if supply == earlier { fail Problem.same_supply }
+  if supply < earlier { @steps[@steps.size - 1].lowerings[founder] = line_number }
   @standing.total_supply =
     Size.of(@standing.total_supply + supply - earlier) else fail Problem.too_much_supply
-  @record(:raise(founder, supply))
+  @record(:supply(founder, supply))
 }
 
 // Finds the two ends of an endorsement that this step changes.

@@ -247,8 +247,21 @@ pub spec fn Federation.follows(self, earlier: Federation) -> Bool {
     }
 }
 
-// True if the nodes are at rest in the last stage, when anyone may have a unit.
-pub spec fn Federation.is_settled(self) -> Bool { @stage is :open and @is_at_rest() }
+// True if the nodes are at rest in the last stage, when anyone may have a unit, and within the
+// supplies.
+pub spec fn Federation.is_settled(self) -> Bool {
+  @stage is :open and @is_at_rest() and @is_solvent()
+}
+
+pub spec fn Federation.is_solvent(self) -> Bool {
+  every holder in @accounts { holder.ledger.held >= 0 }
+}
+
+pub fn Federation.first_overdrawn(self) -> AccountId? {
+  claim (result is none) == @is_solvent()
+
+  @accounts.find_where(holder => holder.ledger.is_overdrawn())
+}
 
 // True if nothing is being recalled, every unit has arrived, and nobody has one to pass on.
 pub spec fn Federation.is_at_rest(self) -> Bool {

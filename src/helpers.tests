@@ -81,7 +81,7 @@ fn random_change(given: Roster, edit rng: random.Rng) -> Change? {
   match rng.below(7) {
     0 => :join("u{count}", "c{rng.below(8)}")
     1 if member.is_founder() and given.total_supply() <= (1 << 56) - 3 =>
-      :raise(from, member.supply + rng.between(1, 3))
+      :supply(from, member.supply + rng.between(1, 3))
     2 | 3 => :withdraw(from, try rng.choice(member.endorses.keys()))
     4 => :endorse(from, try rng.choice(member.endorses.keys()), rng.between(1, 3))
     _ if from != to => :endorse(from, to, rng.between(1, 4))

@@ -21,11 +21,14 @@ pub fn Link.room(self) -> Int { @capacity + @inflow() }
 pub type Ledger {
   pub readonly account_count: Size,
   pub readonly supply: Size,
-  pub readonly held: Size,
+  pub readonly held: Int,
   pub readonly links: Map<AccountId, Link>,
 }
   // The books balance.
   claim @held == @supply + total_inflow(@links, @account_count)
+
+  // Only a founder can be overdrawn.
+  claim @held >= 0 or @supply > 0
 
   claim every peer, _ in @links { peer < @account_count }
 
@@ -63,7 +66,7 @@ pub fn Ledger.new(roster: Roster, owner: AccountId) -> Ledger {
 
 // Takes on the owner's new supply and endorsements, and keeps the running totals.
 pub fn Ledger.revise(edit self, owner: Member, account_count: Size) {
-  require account_count >= @account_count, owner.supply >= @supply
+  require account_count >= @account_count, owner.supply > 0 or @supply == 0
   require every peer, _ in owner.endorses { peer < account_count }
   require every peer, link in @links { -link.inflow() <= owner.capacity(peer) }
   claim @account_count == account_count and @supply == owner.supply
@@ -101,12 +104,17 @@ pub fn Ledger.revise(edit self, owner: Member, account_count: Size) {
   self = Ledger { account_count, supply: owner.supply, held: @held + owner.supply - @supply, links }
 }
 
+// True while more units are out than a lowered supply allows. Those that come back then leave
+// circulation, since only units that are held can be sent.
+pub fn Ledger.is_overdrawn(self) -> Bool { @held < 0 }
+
 pub fn Ledger.link(self, peer: AccountId) -> Link { link_in(@links, peer) }
 
-// True if the two have the same terms, and no running total has gone backward.
+// True if the two have the same terms, no running total has gone backward, and no overdraft grown.
 pub spec fn Ledger.follows(self, earlier: Ledger) -> Bool {
   @account_count == earlier.account_count
     and @supply == earlier.supply
+    and @held >= min(earlier.held, 0)
     and every peer in 0..@account_count {
       @link(peer).capacity == earlier.link(peer).capacity
         and @link(peer).sent >= earlier.link(peer).sent

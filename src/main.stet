@@ -4,8 +4,9 @@ import io
 import system
 import ./invent { Plan, invent }
 import ./report
+import ./roster { Roster, Step }
 import ./roster_file { BadLine }
-import ./simulation { Delay, Faults, Percent, Simulation }
+import ./simulation { Delay, Faults, Overdrawn, Percent, Simulation }
 
 // Recognizes editors by passing limited trust along endorsements.
 type Command =
@@ -64,32 +65,46 @@ fn follow(roster: cli.FileOrDash, changes: cli.FileOrDash, options: RunOptions) 
   }
 
   (roster_text, changes_text) = (read(roster), read(changes))
-  var standing = roster_file.parse(roster_text) catch line { fail bad_file(roster, line) }
-  steps = roster_file.parse_changes(standing, changes_text) catch line {
-    fail bad_file(changes, line)
-  }
+  given = roster_file.parse(roster_text) catch line { fail bad_file(roster, line) }
+  steps = roster_file.parse_changes(given, changes_text) catch line { fail bad_file(changes, line) }
 
-  var network = Simulation.new(standing, options.faults())
-  io.with_stdout(print => {
-    network.run((round, event) => {
-      if options.trace { print(report.trace_line(standing, round, event)) }
-    })
-
-    var summary = report.start(network.state())
-    for step in steps {
-      earlier = network.state().recognized()
-      for change in step.changes { standing.apply(change) }
-      network.follow(step.name, standing, (round, event) => {
-        if options.trace { print(report.trace_line(standing, round, event)) }
-      })
-
-      summary += report.step(step.name, earlier, network.state())
+  last_lowering = steps.find_last_where(step => not step.lowerings.is_empty())
+  {
+    // Only the nodes can tell if a lowering is refused, and by then a trace would have begun. It
+    // can be too long to hold, so those steps are rehearsed, with the same faults.
+    if options.trace and last_lowering is some(last) {
+      play(given, steps[..=last], RunOptions { ..options, trace: false }, _ => {})
     }
 
-    if options.trace { print("\n") }
-    print("{summary}\n{report.outcome(network.state())}")
-    if options.trace { print(report.network(network)) }
+    io.with_stdout(print => play(given, steps, options, print))
+  } catch BadLine(line) {
+    fail bad_file(changes, line)
+  }
+}
+
+fn play(given: Roster, steps: [Step], options: RunOptions, print: fn([u8]) fails io.Error) {
+  var standing = copy given, network = Simulation.new(given, options.faults())
+  network.run((round, event) => {
+    if options.trace { print(report.trace_line(standing, round, event)) }
   })
+
+  var summary = report.start(network.state())
+  for step in steps {
+    earlier = network.state().recognized()
+    for change in step.changes { standing.apply(change) }
+    network.follow(step.name, standing, (round, event) => {
+      if options.trace { print(report.trace_line(standing, round, event)) }
+    }) catch Overdrawn { founder } {
+      number = step.lowerings.get(founder) else panic("only a lowering overdraws a founder")
+      fail BadLine { number, problem: :supply_in_use }
+    }
+
+    summary += report.step(step.name, earlier, network.state())
+  }
+
+  if options.trace { print("\n") }
+  print("{summary}\n{report.outcome(network.state())}")
+  if options.trace { print(report.network(network)) }
 }
 
 fn main() -> u8 {

@@ -345,6 +345,31 @@ test "a mistake in either file is named with its line, and nothing is printed" w
   expect run_with_files(command, roster, changes) == refusal(1, message)
 }
 
+test "a lowering that would unseat an editor is refused, and nothing is printed" with scenarios {
+  roster = """
+    founder ada@en 5
+    founder bruno@de 5
+    endorse ada@en bob@de 2
+    endorse bob@de carl@fr 1
+    endorse bruno@de emil@ja 1
+    """
+  changes = """
+    step trim
+    founder ada@en 2
+    step cut
+    founder bruno@de 4
+    founder ada@en 1
+    withdraw bruno@de emil@ja  # This has nothing to do with Bob or Carl.
+    step mend
+    founder ada@en 5
+    """
+  expect run_with_files("follow roster.txt changes.txt{each("", " --trace")}", roster, changes)
+    == refusal(
+      1,
+      "changes.txt: line 5: this supply is too low for the editors who have to stay recognized",
+    )
+}
+
 test "either file may be standard input, but not both" with scenarios {
   with_tool(() => {
     write_file("empty.txt", "")

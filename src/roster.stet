@@ -44,17 +44,21 @@ pub type Change =
   | join(name: Text, community: Text)  // An account's first mention.
   | endorse(from: AccountId, to: AccountId, capacity: Size)
   | withdraw(from: AccountId, to: AccountId)
-  | raise(founder: AccountId, supply: Size)
+  | supply(founder: AccountId, supply: Size)
 
 // Changes that take effect together.
-pub data Step { name: Text, changes: List<Change> = [] }
+pub data Step {
+  name: Text,
+  changes: List<Change> = [],
+  lowerings: Map<AccountId, Int> = Map(),  // The line on which each founder lowers its supply.
+}
 
 pub fn Roster.apply(edit self, change: Change) {
   match change {
     :join(name, community) => _ = @add(name, community)
     :endorse(from, to, capacity) => @endorse(from, to, capacity)
     :withdraw(from, to) => @members[from].endorses.swap_remove(to)
-    :raise(founder, supply) => @make_founder(founder, supply)
+    :supply(founder, supply) => @make_founder(founder, supply)
   }
 }
 

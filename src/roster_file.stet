@@ -21,7 +21,9 @@ pub table Problem      | message: Str {
   no_step              | "a change needs a `step` line before it"
   not_standing         | "there's no such endorsement to withdraw"
   changed_twice        | "this step already changes that endorsement or founder"
-  not_a_raise          | "a `founder` line has to raise the supply of an existing founder"
+  not_a_founder        | "a `founder` line has to name an existing founder"
+  same_supply          | "this founder already has that supply"
+  supply_in_use        | "this supply is too low for the editors who have to stay recognized"
 }
 
 pub data BadLine { number: Int, problem: Problem }
@@ -36,7 +38,7 @@ type Reader {
 
 pub fn parse(contents: [u8]) -> Roster {
   var reader = Reader {}
-  for_each_line(contents, words => reader.read_line(words))
+  for_each_line(contents, (_, words) => reader.read_line(words))
   reader.roster
 }
 
@@ -58,8 +60,8 @@ pub fn format(roster: Roster) -> Text {
   accounts + endorsements
 }
 
-// Passes on the words of each line that has any.
-fn for_each_line(contents: [u8], handle: fn([Str]) fails Problem) {
+// Passes on the number and the words of each line that has any.
+fn for_each_line(contents: [u8], handle: fn(Int, [Str]) fails Problem) {
   unified = contents.replace("\r\n", "\n").replace("\r", "\n")
   for index, line in unified.split('\n').list() {
     number = index + 1
@@ -67,7 +69,7 @@ fn for_each_line(contents: [u8], handle: fn([Str]) fails Problem) {
     (content, _) = text.trim_prefix(byte_order_mark).cut('#')
     words = unicode.words(content)
     if not words.is_empty() {
-      handle(words) catch problem { fail BadLine { number, problem } }
+      handle(number, words) catch problem { fail BadLine { number, problem } }
     }
   }
 }

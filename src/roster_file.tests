@@ -138,12 +138,18 @@ test "reads steps, with accounts joining at their first mention" {
   expect steps == [
     Step {
       name: "2027-01",
-      changes: [:join("c", "y"), :join("d", "y"), :endorse(2, 3, 3), :withdraw(0, 1), :raise(0, 3)],
+      changes: [
+        :join("c", "y"),
+        :join("d", "y"),
+        :endorse(2, 3, 3),
+        :withdraw(0, 1),
+        :supply(0, 3),
+      ],
     },
     Step { name: "quiet" },
     Step {
       name: "quiet",
-      changes: [:join("e", "z"), :endorse(0, 1, 2), :withdraw(2, 3), :raise(0, 1 << 56)],
+      changes: [:join("e", "z"), :endorse(0, 1, 2), :withdraw(2, 3), :supply(0, 1 << 56)],
     },
   ]
 }
@@ -191,15 +197,21 @@ test "a step changes an endorsement or a founder only once" {
   expect_refused_change("founder a@x 3\nfounder a@x 4", :changed_twice)
 }
 
-test "a founder line has to raise a founder's supply" {
-  lines = each(
-    "founder a@x 2",
-    "founder a@x 1",
-    "founder björn@x 5",
-    "founder c@x 5",
-    "founder a@x 4\nstep two\nfounder a@x 3",
+test "a founder line has to change a founder's supply" {
+  expect_refused_change(each("founder björn@x 5", "founder c@x 5"), :not_a_founder)
+  expect_refused_change(
+    each("founder a@x 2", "founder a@x 1\nstep two\nfounder a@x 1"),
+    :same_supply,
   )
-  expect_refused_change(lines, :not_a_raise)
+}
+
+test "a lowering starts from the supply that stands, and keeps its line" {
+  steps = changes_to_pair("step a\nfounder a@x 1\nstep b\nfounder a@x 4\nstep c\n\nfounder a@x 3")
+  expect steps == [
+    Step { name: "a", changes: [:supply(0, 1)], lowerings: Map.of_pairs([(0, 2)]) },
+    Step { name: "b", changes: [:supply(0, 4)] },
+    Step { name: "c", changes: [:supply(0, 3)], lowerings: Map.of_pairs([(0, 7)]) },
+  ]
 }
 
 test "raises can't take the whole supply past its limit" {

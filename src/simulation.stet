@@ -7,7 +7,7 @@ import ./event { Event, Totals }
 import ./federation { Federation }
 import ./gate { Gate }
 import ./node { Node }
-import ./roster { Roster }
+import ./roster { AccountId, Roster }
 
 // At 100, a run would never end.
 pub type Percent = Int where 0 <= it <= 99
@@ -21,6 +21,9 @@ pub data Faults {
   delay: Delay = 1,  // How many rounds a statement takes between nodes, on average.
   restarts: Size = 0,
 }
+
+// A step lowered this founder's supply, and the nodes couldn't free the difference.
+pub data Overdrawn { founder: AccountId }
 
 const mean_rounds_between_crashes = 5
 const mean_rounds_down = 10
@@ -108,13 +111,13 @@ pub fn Simulation.state(self) -> read Federation { @gate.whole() }
 
 // Runs until nothing more can happen, and passes on each event with its round.
 pub fn Simulation.run<E>(edit self, watch: fn(Int, Event) fails E) {
-  proved require @state().stage is :open
+  proved require @state().stage is :open, @state().is_solvent()
 
   // No unit is stranded on its way, or left with an account that should have passed it on.
   claim if succeeds { @state().is_settled() }
 
   while not @is_finished() {
-    invariant @state().stage is :open
+    invariant @state().stage is :open, @state().is_solvent()
 
     for event in @run_round() { watch(@round, event) }
   }
@@ -155,6 +158,8 @@ pub fn Simulation.follow<E>(edit self, name: Str, roster: Roster, watch: fn(Int,
   spec restored = @state()
 
   @begin_stage(roster, :open)
+  @run_until_quiet(watch)
+  if @state().first_overdrawn() is some(founder) { fail Overdrawn { founder } }
   @run(watch)
   proof chains.restoring_puts_them_first(before, restored, @state())
 }

@@ -290,3 +290,38 @@ test "units pass only through founders and recognized editors" (shape: Shape, se
     }
   }
 }
+
+fn with_supply(given: Roster, founder: AccountId, supply: Size) -> Roster {
+  var next = copy given
+  next.make_founder(founder, supply)
+  next
+}
+
+test "a lowered supply comes out of the spare units, and can't take one that's in use" {
+  given = ring(each(3, 1 << 56))
+  var run = started(given, random_faults(each(0..5)))
+  run.follow("trim", with_supply(given, 0, 2), (_, event) => expect event is not :unrecognized(_))
+  expect run.state().accounts.map(holder => holder.ledger.held) == [0, 1, 1]
+  expect run.follow("cut", with_supply(given, 0, 1), (_, event) => {
+    expect event is not :unrecognized(_)
+  }) fails Overdrawn { founder: 0 }
+}
+
+test "another founder takes over an editor, who is recognized throughout" {
+  given = roster_file.parse("""
+    founder ada@en 2
+    founder bea@de 2
+    endorse ada@en cyd@fr 2
+    endorse cyd@fr dov@es 1
+    editor eve@ja
+    """)
+  var next = with_supply(given, 0, 1), run = started(given, random_faults(each(0..10)))
+
+  // Bea's unit goes by Ada, by Cyd, straight to Dov, or by Eve, who needs one too.
+  first = each(0, 2, 3, 4)
+  next.endorse(1, first, 2)
+  next.endorse(4, 3, 1)
+  run.follow("next", next, (_, event) => expect event is not :unrecognized(_))
+  expect run.state().accounts.map(holder => holder.ledger.held)[2..] == [1, 1, Int(first == 4)]
+  expect run.state().accounts.sum(holder => holder.ledger.held) == 3
+}
