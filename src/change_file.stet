@@ -7,15 +7,20 @@ type ChangeReader {
   // What the latest step has changed.
   endorsements: Set<(AccountId, AccountId)> = Set(),
   founders: Set<AccountId> = Set(),
+  // A raise may pass the limit on all supplies, if a later line of its step makes up for that.
+  total_supply: i128,
+  oversupplied_since: Int? = none,  // The line of that raise.
 }
 
 pub fn parse_changes(roster: Roster, contents: [u8]) -> List<Step> {
   ids = Map.of(roster.ids(), id => (appearance(roster.address(id)), id))
   var reader = ChangeReader {
-    standing: Reader { roster, ids, total_supply: roster.total_supply() },
+    standing: Reader { roster, ids },
+    total_supply: roster.total_supply(),
   }
 
   for_each_line(contents, (number, words) => reader.read_line(number, words))
+  reader.end_step()
   reader.steps
 }
 
@@ -38,10 +43,15 @@ fn ChangeReader.read_line(edit self, number: Int, words: [Str]) {
 }
 
 fn ChangeReader.begin_step(edit self, name: Str) {
+  @end_step()
   if not is_printable(name) { fail Problem.bad_step_name }
   @steps.push(Step { name })
   @endorsements = Set()
   @founders = Set()
+}
+
+fn ChangeReader.end_step(self) {
+  if @oversupplied_since is some(number) { fail BadLine { number, problem: :too_much_supply } }
 }
 
 fn ChangeReader.read_supply(edit self, line_number: Int, address: Str, supply: Size) {
@@ -51,8 +61,13 @@ fn ChangeReader.read_supply(edit self, line_number: Int, address: Str, supply: S
   if earlier == 0 { fail Problem.not_a_founder }
   if supply == earlier { fail Problem.same_supply }
   if supply < earlier { @steps[@steps.size - 1].lowerings[founder] = line_number }
-  @standing.total_supply =
-    Size.of(@standing.total_supply + supply - earlier) else fail Problem.too_much_supply
+  @total_supply += supply - earlier
+  @oversupplied_since = if Size.of(@total_supply) is none {
+    @oversupplied_since else line_number
+  } else {
+    none
+  }
+
   @record(:supply(founder, supply))
 }
 

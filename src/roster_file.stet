@@ -61,7 +61,7 @@ pub fn format(roster: Roster) -> Text {
 }
 
 // Passes on the number and the words of each line that has any.
-fn for_each_line(contents: [u8], handle: fn(Int, [Str]) fails Problem) {
+fn for_each_line(contents: [u8], handle: fn(Int, [Str]) fails Problem | BadLine) {
   unified = contents.replace("\r\n", "\n").replace("\r", "\n")
   for index, line in unified.split('\n').list() {
     number = index + 1
@@ -69,7 +69,7 @@ fn for_each_line(contents: [u8], handle: fn(Int, [Str]) fails Problem) {
     (content, _) = text.trim_prefix(byte_order_mark).cut('#')
     words = unicode.words(content)
     if not words.is_empty() {
-      handle(number, words) catch problem { fail BadLine { number, problem } }
+      handle(number, words) catch Problem(problem) { fail BadLine { number, problem } }
     }
   }
 }

@@ -223,3 +223,25 @@ test "raises can't take the whole supply past its limit" {
     problem: :too_much_supply,
   }
 }
+
+test "the limit on the whole supply holds once a step's lines have all taken effect" {
+  given = parse("founder a@x {(1 << 56) - 1}\nfounder b@x 1")
+  (raise, lower) = ("founder b@x {(1 << 56) - 1}", "founder a@x 1")
+  expect parse_changes(given, "step one\n{raise}\n{lower}").size == 1
+  expect parse_changes(given, "step one\n{lower}\n{raise}").size == 1
+
+  rest = each("founder a@x 2", "step two\nfounder a@x 1")
+  expect parse_changes(given, "step one\n{raise}\n{rest}") fails BadLine {
+    number: 2,
+    problem: :too_much_supply,
+  }
+}
+
+test "many huge raises in one step are refused at the first" {
+  given = parse(List.filled_by(200, id => "founder u{id}@x 1\n").join(""))
+  raises = List.filled_by(200, id => "founder u{id}@x {1 << 56}\n").join("")
+  expect parse_changes(given, "step one\n{raises}") fails BadLine {
+    number: 2,
+    problem: :too_much_supply,
+  }
+}
