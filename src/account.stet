@@ -23,9 +23,11 @@ pub data Statement {
   owed: Size = 0,   // What it knows that `sent` has to reach.
 }
 
-// A step takes every account through these in turn. A run has only the last.
+// A step takes every account through these in turn, though it skips the second unless it lowers a
+// supply that's in use. A run has only the last.
 pub type Stage =
   | recalling  // Units come back from the endorsements that were withdrawn or lowered.
+  | covering   // Spare units go only to and through founders and those who still are recognized.
   | restoring  // Spare units go only to and through founders and those who were recognized.
   | open       // Spare units go to anyone in need.
 
@@ -65,7 +67,7 @@ pub type Account {
   pub readonly ceiling: Size,
   pub readonly height: Size = 0,
   pub readonly stage: Stage = :open,
-  pub readonly is_waiting: Bool = false,  // True of those whom the restoring stage leaves out.
+  pub readonly is_waiting: Bool = false,  // True of the editors whom this stage leaves out.
   recalls: Recalls = Recalls {},
   memory: Memory = Memory {},
 }
@@ -94,7 +96,8 @@ pub type Account {
     not is_supported(@ledger, @recalls, peer) or @recalls.sources.has(peer)
   }
 
-  claim not @is_waiting or (@stage is :restoring and @ledger.supply == 0 and @ledger.held == 0)
+  claim not @is_waiting
+    or (@stage is :covering | :restoring and @ledger.supply == 0 and @ledger.held == 0)
 
   // Heights play no part in a recall, and recalls none in the other stages.
   claim if @stage is :recalling { @height == 0 } else { @recalls.is_empty() }
@@ -133,8 +136,11 @@ pub fn Account.revise(edit self, owner: Member, account_count: Size, ceiling: Si
   claim @id == old @id and @ceiling == ceiling and @stage == stage
   claim @ledger.account_count == account_count and @ledger.supply == owner.supply
   claim @height == 0 or @is_waiting
+  claim @was_recognized() == (old self).was_recognized()
   claim @is_waiting
-    == (stage is :restoring and @ledger.supply == 0 and not (old self).was_recognized())
+    == (@ledger.supply == 0
+      and ((stage is :covering and not @is_recognized())
+        or (stage is :restoring and not @was_recognized())))
 
   // Only a change of supply alters what it holds, and by just the difference.
   claim @ledger.held == old @ledger.held + (owner.supply - old @ledger.supply)
@@ -149,9 +155,15 @@ pub fn Account.revise(edit self, owner: Member, account_count: Size, ceiling: Si
 
   claim @has_heard_nothing()
 
-  @is_waiting = stage is :restoring and @ledger.supply == 0 and not @recalls.was_recognized
+  takes_part = if stage is :covering {
+    @is_recognized()
+  } else {
+    stage is :open or @recalls.was_recognized
+  }
+
+  @is_waiting = @ledger.supply == 0 and not takes_part
   write_off_debts(edit @ledger, @recalls)
-  @recalls = Recalls {}
+  @recalls = Recalls { was_recognized: @recalls.was_recognized }
   @stage = stage
   @height = if @is_waiting { waiting_height } else { 0 }
   @memory = Memory {}

@@ -103,6 +103,15 @@ pub fn Federation.new(take roster: Roster) -> Federation {
   Federation { roster, accounts }
 }
 
+// True if a later roster lowers a supply to less than that founder's endorsements carry. No other
+// change can overdraw a founder.
+pub fn Federation.cuts_used_supply(self, next: Roster) -> Bool {
+  @accounts.any(holder => {
+    supply = next.members[holder.id].supply
+    supply < holder.ledger.supply and supply < holder.ledger.passed_on()
+  })
+}
+
 // Has each account recall what its own endorsements can't carry in a later roster. The old roster
 // stands until they have all settled.
 pub fn Federation.begin_recall(edit self, next: Roster) {
@@ -217,7 +226,10 @@ spec fn is_revision(later: Account, earlier: Account, roster: Roster, stage: Sta
     and (later.height == 0 or later.is_waiting)
     and (later.ledger.supply > 0) == (earlier.ledger.supply > 0)
     and later.is_waiting
-      == (stage is :restoring and earlier.ledger.supply == 0 and not earlier.was_recognized())
+      == (earlier.ledger.supply == 0
+        and ((stage is :covering and not earlier.is_recognized())
+          or (stage is :restoring and not earlier.was_recognized())))
+    and later.was_recognized() == earlier.was_recognized()
     and later.is_recognized() == earlier.is_recognized()
     and every peer: AccountId {
       later.ledger.link(peer).sent == max(earlier.ledger.link(peer).sent, earlier.owed(peer))

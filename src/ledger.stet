@@ -108,6 +108,9 @@ pub fn Ledger.revise(edit self, owner: Member, account_count: Size) {
 // circulation, since only units that are held can be sent.
 pub fn Ledger.is_overdrawn(self) -> Bool { @held < 0 }
 
+// The units that its own endorsements carry.
+pub fn Ledger.passed_on(self) -> Int { @links.values().sum(link => max(-link.inflow(), 0)) }
+
 pub fn Ledger.link(self, peer: AccountId) -> Link { link_in(@links, peer) }
 
 // True if the two have the same terms, no running total has gone backward, and no overdraft grown.

@@ -146,10 +146,16 @@ pub fn Simulation.follow<E>(edit self, name: Str, roster: Roster, watch: fn(Int,
   spec before = @state()
   watch(@round + 1, :step_begins(name))
   @crashes_left = @faults.restarts
+  is_short = @state().cuts_used_supply(roster)
   @begin_stage(roster, :recalling)
   @run_until_quiet(watch)
   for holder in @state().accounts {
     for (peer, units) in holder.debts() { watch(@round, :written_off(holder.id, peer, units)) }
+  }
+
+  if is_short {
+    @begin_stage(roster, :covering)
+    @run_until_quiet(watch)
   }
 
   @begin_stage(roster, :restoring)

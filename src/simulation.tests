@@ -325,3 +325,17 @@ test "another founder takes over an editor, who is recognized throughout" {
   expect run.state().accounts.map(holder => holder.ledger.held)[2..] == [1, 1, Int(first == 4)]
   expect run.state().accounts.sum(holder => holder.ledger.held) == 3
 }
+
+test "a recalled unit goes to a lowered supply before it goes back to its old holder" {
+  given = roster_file.parse("""
+    founder ada@en 3
+    endorse ada@en bob@de 3
+    endorse bob@de cyd@de 2
+    endorse bob@de dov@de 1
+    """)
+  var next = with_supply(given, 0, 2), run = started(given, random_faults(each(0..20)))
+  next.apply(:withdraw(1, 3))
+  next.endorse(2, 3, 1)
+  run.follow("next", next, (_, _) => {})
+  expect run.state().recognized() == [1, 2]
+}
