@@ -135,6 +135,7 @@ pub fn Federation.begin_recall(edit self, next: Roster) {
     @risk_runs_downstream(next, from, to)
   }
 
+  is_total = @cuts_used_supply(next)
   @at_risk = proof_only(range_list(0, @accounts.size).map(id => @is_downstream(next, id)))
   @stage = :recalling
   for id, edit holder in @accounts {
@@ -150,7 +151,7 @@ pub fn Federation.begin_recall(edit self, next: Roster) {
             and later.was_recognized() == later.is_recognized()))
     }
 
-    holder.begin_recall(next.members[id])
+    holder.begin_recall(next.members[id], is_total)
   }
 }
 

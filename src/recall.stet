@@ -3,16 +3,21 @@
 // The endorser recalls what no longer fits. An account that can't spare what's recalled from it
 // recalls the rest from those that it passed units to. An editor gives up their own unit last, so
 // units never pass through an editor who isn't recognized. No units are pushed meanwhile.
+//
+// If the step also lowers a supply that's in use, the recall is total. A lowered endorsement is
+// then emptied, and each account that a recall reaches recalls all that it passed on, and returns
+// all that it was given. That frees the unit of every editor who may lose one, and of no other.
 part of account
 
 // Recalls are running totals too, so they can be lost, repeated and reordered as transfers can.
 data Recalls {
-  asked: Map<AccountId, Size> = Map(),    // What the total received from a neighbor has to reach.
-  owed: Map<AccountId, Size> = Map(),     // What the total sent to a neighbor has to reach.
-  left: Int = 0,                          // The units that it will hold once all of them are met.
-  sources: List<AccountId> = [],          // The neighbors that it may still recall units from.
+  asked: Map<AccountId, Size> = Map(),  // What the total received from a neighbor has to reach.
+  owed: Map<AccountId, Size> = Map(),  // What the total sent to a neighbor has to reach.
+  left: Int = 0,  // What it will hold once all are met, unless they're total.
+  sources: List<AccountId> = [],  // The neighbors that it may still recall units from.
   creditors: Deque<AccountId> = Deque(),  // Those that it has yet to return units to.
-  was_recognized: Bool = false,           // When the step began.
+  is_total: Bool = false,
+  was_recognized: Bool = false,  // When the step began.
 }
 
 pub fn Account.asked(self, peer: AccountId) -> Size { @recalls.asked_of(peer) }
@@ -50,7 +55,9 @@ spec fn is_supported(ledger: Ledger, recalls: Recalls, peer: AccountId) -> Bool 
 
 // True if it owes nothing, will have a unit for its own use, or has recalled all that it can.
 spec fn Account.has_recalled_enough(self) -> Bool {
-  @recalls.creditors.is_empty() or @recalls.left >= @own_use() or @recalls.sources.is_empty()
+  @recalls.creditors.is_empty()
+    or (not @recalls.is_total and @recalls.left >= @own_use())
+    or @recalls.sources.is_empty()
 }
 
 // True if it supports nobody new, and has only recalled units from those that it did support, to
@@ -69,28 +76,37 @@ pub fn Account.debts(self) -> List<(AccountId, Size)> {
 
 // Recalls whatever its endorsements carry beyond the capacities that `owner` now gives them. Every
 // account has to do this together, while no statement is in flight.
-pub fn Account.begin_recall(edit self, owner: Member) {
+pub fn Account.begin_recall(edit self, owner: Member, is_total: Bool = false) {
   require @stage is :open
   claim @id == old @id and @ceiling == old @ceiling and identical(@ledger, old @ledger)
   claim @stage is :recalling and @has_heard_nothing()
   claim @only_recalls_excess(owner), @was_recognized() == @is_recognized()
 
   peers = @ledger.links.keys()
-  @recalls = Recalls { left: @ledger.held, sources: peers, was_recognized: @is_recognized() }
+  @recalls = Recalls {
+    left: @ledger.held,
+    sources: peers,
+    is_total,
+    was_recognized: @is_recognized(),
+  }
+
   @stage = :recalling
   @height = 0
   @memory = Memory {}
   for peer in peers {
     invariant @only_recalls_excess(owner), @was_recognized() == @is_recognized()
 
-    excess = @unrecalled(peer) - owner.capacity(peer)
+    is_emptied = is_total and owner.capacity(peer) < @ledger.link(peer).capacity
+    excess = @unrecalled(peer) - if is_emptied { 0 } else { owner.capacity(peer) }
     if excess > 0 { @recall(peer, excess) }
   }
 }
 
 pub spec fn Account.only_recalls_excess(self, owner: Member) -> Bool {
   every peer in 0..@ledger.account_count {
-    @owed(peer) == 0 and (@asked(peer) == 0 or -@ledger.link(peer).inflow() > owner.capacity(peer))
+    @owed(peer) == 0
+      and (@asked(peer) == 0
+        or (@ledger.link(peer).inflow() < 0 and owner.capacity(peer) < @ledger.link(peer).capacity))
   }
 }
 
@@ -129,15 +145,12 @@ fn Account.accept_recall(edit self, from: AccountId, total: Size) -> List<Notice
     @asked(peer) == (old self).asked(peer) or asks(result, peer)
   }
 
-  if total > @owed(from) {
-    earlier_debt = @debt(from)
-    @recalls.owed[from] = total
-    @recalls.left -= @debt(from) - earlier_debt
-    if earlier_debt == 0 { @recalls.creditors.push_back(from) }
-  }
+  is_first = total > 0 and @recalls.owed.is_empty()
+  @owe(from, total)
+  if is_first and @recalls.is_total { @owe_everything() }
 
   var notices = List<Notice>()
-  while not @recalls.creditors.is_empty() and @recalls.left < @own_use() {
+  while not @recalls.creditors.is_empty() and (@recalls.is_total or @recalls.left < @own_use()) {
     invariant identical(self, Account { ..old self, recalls: @recalls }), @follows(old self)
     invariant @pushes_fit(notices), @only_recalled_since(old self)
     invariant every peer in 0..@ledger.account_count {
@@ -146,7 +159,12 @@ fn Account.accept_recall(edit self, from: AccountId, total: Size) -> List<Notice
 
     peer = @recalls.sources.last() else break
     prove @owed(@recalls.creditors[0]) > 0 and @is_recalled_from()
-    units = min(@own_use() - @recalls.left, @unrecalled(peer))
+    units = if @recalls.is_total {
+      @unrecalled(peer)
+    } else {
+      min(@own_use() - @recalls.left, @unrecalled(peer))
+    }
+
     if units <= 0 {
       _ = @recalls.sources.pop()
       continue
@@ -157,6 +175,28 @@ fn Account.accept_recall(edit self, from: AccountId, total: Size) -> List<Notice
   }
 
   notices
+}
+
+fn Account.owe(edit self, peer: AccountId, total: Size) {
+  proved require @stage is :recalling,
+    peer < @ledger.account_count,
+    total <= @ledger.link(peer).received
+
+  if total <= @owed(peer) { return }
+  earlier_debt = @debt(peer)
+  @recalls.owed[peer] = total
+  @recalls.left -= @debt(peer) - earlier_debt
+  if earlier_debt == 0 { @recalls.creditors.push_back(peer) }
+}
+
+// Even to the endorsers who haven't asked.
+fn Account.owe_everything(edit self) {
+  proved require @stage is :recalling
+
+  for peer in @ledger.links.keys() {
+    link = @ledger.link(peer)
+    if link.inflow() > 0 { @owe(peer, link.received) }
+  }
 }
 
 fn Account.own_use(self) -> Size {
@@ -173,7 +213,7 @@ fn Account.pay_debts(edit self) -> List<Notice> {
   }
 
   var notices = List<Notice>()
-  kept = min(@own_use(), @recalls.left)
+  kept = if @recalls.is_total { 0 } else { min(@own_use(), @recalls.left) }
   while @ledger.held > kept {
     invariant @only_sent_since(old self), @pushes_fit(notices), @has_recalled_enough()
     invariant identical(@memory, old @memory), @only_recalled_since(old self)

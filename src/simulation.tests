@@ -339,3 +339,60 @@ test "a recalled unit goes to a lowered supply before it goes back to its old ho
   run.follow("next", next, (_, _) => {})
   expect run.state().recognized() == [1, 2]
 }
+
+test "editors behind a lowered endorsement give way to a lowered supply, the farthest first" {
+  given = roster_file.parse("""
+    founder ada@en 4
+    endorse ada@en bob@de 4
+    endorse bob@de cyd@fr 4
+    endorse cyd@fr dov@es 2
+    endorse dov@es eve@ja 1
+    """)
+  supply = each(1, 2)
+  var next = with_supply(given, 0, supply), run = started(given, random_faults(each(0..10)))
+  next.endorse(1, 2, each(2, 3))
+  run.follow("next", next, (_, event) => expect event != :unrecognized(1))
+  expect run.state().recognized() == if supply == 1 { [1] } else { [1, 2] }
+}
+
+// Gives some founders a supply that's near what they have out, and so is often too low.
+fn with_tight_supplies(given: Roster, before: Federation, edit rng: random.Rng) -> Roster {
+  var next = copy given
+  for id, holder in before.accounts {
+    supply = holder.ledger.supply - holder.ledger.held + rng.between(-2, 1)
+    if 0 < supply < next.members[id].supply and rng.below(2) == 0 { next.make_founder(id, supply) }
+  }
+
+  next
+}
+
+test "a lowering keeps every rule, and isn't refused if the protected editors fit by themselves" (
+  shape: Shape,
+  seed: Int,
+) {
+  (given, faults) = (random_roster(shape, seed), random_faults(seed))
+  var run = started(given, faults), rng = random.stream(seed, 4)
+  for drawn in random_history(given, seed) {
+    before = copy run
+    next = with_tight_supplies(drawn, before.state(), edit rng)
+    (earlier, at_risk) = (before.state().recognized(), downstream(before.state(), next))
+    run.follow("next", next, (_, event) => {
+      if event is :unrecognized(id) { expect at_risk.has(id) }
+    }) catch Overdrawn { founder } {
+      protected = earlier.filter(id => not at_risk.has(id))
+      expect most_recognizable(among(next, protected)) < protected.size
+      expect next.members[founder].supply < before.state().roster.members[founder].supply
+      run = before
+      continue
+    }
+
+    state = run.state()
+    expect recognized_count(state) == most_recognizable(next)
+    expect recognized_count(state) == most_recognizable(among(next, state.recognized()))
+    expect state.recognized().count(id => earlier.has(id))
+      >= most_recognizable(among(next, earlier))
+    expect state.accounts.sum(holder => holder.ledger.held) == next.total_supply()
+    expect state.accounts.all(holder => 0 <= holder.ledger.held <= max(holder.ledger.supply, 1))
+    expect run.totals.restarts == before.totals.restarts + faults.restarts
+  }
+}
