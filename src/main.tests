@@ -538,7 +538,7 @@ test "a lowering that would unseat an editor is refused, and nothing is printed"
   expect run_with_files("follow roster.txt changes.txt{each("", " --trace")}", roster, changes)
     == refusal(
       1,
-      "changes.txt: line 5: this supply is too low for the editors who have to stay recognized",
+      "changes.txt: line 5: the nodes couldn't free that many units without unseating an editor",
     )
 }
 

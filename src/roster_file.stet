@@ -23,7 +23,7 @@ pub table Problem      | message: Str {
   changed_twice        | "this step already changes that endorsement or founder"
   not_a_founder        | "a `founder` line has to name an existing founder"
   same_supply          | "this founder already has that supply"
-  supply_in_use        | "this supply is too low for the editors who have to stay recognized"
+  supply_in_use        | "the nodes couldn't free that many units without unseating an editor"
 }
 
 pub data BadLine { number: Int, problem: Problem }

@@ -49,3 +49,21 @@ if grep '^  lost: editor' out; then exit 1; fi
 printf 'step undo\nwithdraw founder1@en fake1@de\n' | "$PROGRAM" follow crowd - > out
 expect_line 'Start: 30,000 of 30,000 recognized'
 expect_line 'Units: 30,000 supplied, 0 used, 30,000 left with founders'
+
+# A supply that's in use can be lowered only as far as another founder takes over.
+(sed 's/^founder u0@c0 5000/founder u0@c0 1000/' line; echo 'founder heir@c0 500') > two
+handover() { printf 'step hand\nfounder u0@c0 %d\nendorse heir@c0 u501@c4 500\n' "$1"; }
+handover 500 | "$PROGRAM" follow two - > out
+expect_line 'Units: 1,000 supplied, 1,000 used, 0 left with founders'
+
+# A refusal prints nothing, even if the trace would have outgrown any buffer.
+status=0
+handover 499 | "$PROGRAM" follow two - --trace > out 2> error || status=$?
+test "$status" = 1
+test ! -s out
+grep -q '^vouch: standard input: line 2: ' error
+
+# A huge crowd behind a lowered endorsement gives way to a lowered supply.
+printf 'step cut\nendorse founder1@en fake1@de 29999\nfounder founder1@en 10\n' |
+  "$PROGRAM" follow crowd - > out
+expect_line 'Units: 10 supplied, 10 used, 0 left with founders'
