@@ -215,6 +215,7 @@ pub spec fn Account.follows(self, earlier: Account) -> Bool {
     and @stage == earlier.stage
     and @is_waiting == earlier.is_waiting
     and @was_recognized() == earlier.was_recognized()
+    and @is_in_total_recall() == earlier.is_in_total_recall()
     and @height >= earlier.height
     and @ledger.follows(earlier.ledger)
     and (@is_recognized() or not earlier.is_recognized() or @is_recalled_from())
@@ -298,10 +299,12 @@ pub fn Account.receive(edit self, statement: Statement) -> List<Notice> {
       == max((old self).heard_owed(peer), if peer == statement.from { statement.owed } else { 0 })
   }
 
-  // It only owes what it was asked for, and only recalls units to meet that.
+  // It only owes what it was asked for, unless a total recall has reached it, and only recalls
+  // units to meet that.
   claim every peer in 0..@ledger.account_count {
-    @owed(peer)
-      <= max((old self).owed(peer), if peer == statement.from { statement.asked } else { 0 })
+    (@is_in_total_recall() and statement.asked > 0)
+      or @owed(peer)
+        <= max((old self).owed(peer), if peer == statement.from { statement.asked } else { 0 })
   }
 
   claim if @stage is :recalling { @only_recalled_since(old self) }

@@ -109,6 +109,7 @@ type Tracer {
 }
 
 fn Tracer.new(state: Federation) -> Tracer {
+  proved require state.is_solvent()
   claim result.knows_suppliers(state)
 
   Tracer {

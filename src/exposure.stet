@@ -27,7 +27,7 @@ spec fn Federation.is_downstream_by(self, next: Roster, id: Int, hops: Int) -> B
 proof fn Federation.risk_runs_downstream(self, next: Roster, from: Int, to: Int) {
   require @is_settled(), 0 <= from < @accounts.size, 0 <= to < @accounts.size
   require @accounts.size <= next.members.size, @link(from, to).inflow() < 0
-  claim if next.capacity(from, to) < -@link(from, to).inflow() { @is_downstream(next, to) }
+  claim if next.capacity(from, to) < @link(from, to).capacity { @is_downstream(next, to) }
   claim if @is_downstream(next, from) { @is_downstream(next, to) }
 
   prove every hops: Hops {

@@ -48,7 +48,8 @@ pub type Federation {
   // A recall only reaches accounts that are at risk, as are all that they have passed units to.
   claim every from in 0..@accounts.size {
     every to in 0..@accounts.size {
-      @accounts[to].owed(from) <= @accounts[from].asked(to)
+      (@accounts[to].owed(from) <= @accounts[from].asked(to)
+          or (@accounts[to].is_in_total_recall() and is_marked(@at_risk, to)))
         and (is_marked(@at_risk, to) or @accounts[from].asked(to) == 0)
         and (is_marked(@at_risk, to)
           or not is_marked(@at_risk, from)
@@ -82,12 +83,12 @@ spec fn has_terms_of(roster: Roster, id: AccountId, holder: Account) -> Bool {
 }
 
 pub fn Federation.new(take roster: Roster) -> Federation {
-  claim identical(result.roster, old roster)
+  claim identical(result.roster, old roster), result.is_solvent()
 
   ceiling = account.ceiling(roster)
   var accounts = List<Account>()
   for id in 0..roster.members.size {
-    invariant accounts.size == id
+    invariant accounts.size == id, every holder in accounts { holder.ledger.held >= 0 }
     invariant every made in 0..id {
       every peer in 0..roster.members.size {
         accounts[made].ledger.link(peer).received == 0
@@ -127,7 +128,7 @@ pub fn Federation.begin_recall(edit self, next: Roster) {
   prove every from in 0..@accounts.size {
     every to in 0..@accounts.size {
       if @link(from, to).inflow() < 0
-          and (@is_downstream(next, from) or next.capacity(from, to) < -@link(from, to).inflow()) {
+          and (@is_downstream(next, from) or next.capacity(from, to) < @link(from, to).capacity) {
         @is_downstream(next, to)
       }
     }
@@ -162,6 +163,10 @@ pub fn Federation.revise(edit self, take roster: Roster, stage: Stage) {
   claim identical(@roster, old roster) and @stage == stage
   claim every id, holder in old @accounts {
     @accounts[id].is_recognized() == holder.is_recognized()
+  }
+
+  claim every id, holder in @accounts {
+    holder.was_recognized() == (id < old @accounts.size and (old @accounts)[id].was_recognized())
   }
 
   // Those who wait are the editors who weren't recognized when the step began.
@@ -246,7 +251,8 @@ pub spec fn Federation.is_quiet(self) -> Bool {
   }
 }
 
-// True if it's the same stage of the same step, and only those at risk have lost recognition.
+// True if it's the same stage of the same step, only those at risk have lost recognition, and no
+// overdraft has grown.
 pub spec fn Federation.follows(self, earlier: Federation) -> Bool {
   identical(@roster, earlier.roster)
     and @stage == earlier.stage
@@ -257,6 +263,7 @@ pub spec fn Federation.follows(self, earlier: Federation) -> Bool {
           or is_marked(@at_risk, id))
         and @accounts[id].was_recognized() == earlier.accounts[id].was_recognized()
         and @accounts[id].is_waiting == earlier.accounts[id].is_waiting
+        and @accounts[id].ledger.held >= min(earlier.accounts[id].ledger.held, 0)
     }
 }
 

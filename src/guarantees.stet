@@ -5,7 +5,8 @@ import ./account
 import ./federation { Federation }
 import ./sums
 
-// Every unit that the founders supplied is either held by an account or on its way to one.
+// Every unit that the founders supplied is either held by an account or on its way to one. An
+// overdrawn founder's balance is negative, by the units that have yet to leave circulation.
 pub proof fn units_are_conserved(state: Federation) {
   claim everyone(state).sum(id => held(state, id)) + in_transit_among(state, everyone(state))
     == everyone(state).sum(id => supply(state, id))
@@ -23,7 +24,7 @@ pub proof fn units_are_conserved(state: Federation) {
 // Once the nodes have settled, each recognized editor has one unit, and the founders have the rest.
 pub proof fn settled_units_add_up(state: Federation) {
   require state.is_settled()
-  claim every holder in state.accounts { holder.ledger.held <= max(holder.ledger.supply, 1) }
+  claim every holder in state.accounts { 0 <= holder.ledger.held <= max(holder.ledger.supply, 1) }
   claim state.accounts.sum(holder => holder.ledger.held)
     == state.roster.members.sum(member => member.supply)
 
@@ -220,5 +221,6 @@ proof fn sent_units_cancel_out(state: Federation, ids: [Int], id: Int) {
 }
 
 proof fn each_recognition_holds_a_unit(state: Federation, ids: [Int]) {
+  require every id in ids { held(state, id) >= 0 }
   claim ids.count(id => is_recognized(state, id)) <= ids.sum(id => held(state, id))
 }

@@ -45,7 +45,7 @@ pub spec fn total_inflow(links: Map<AccountId, Link>, account_count: Size) -> In
 pub fn Ledger.new(roster: Roster, owner: AccountId) -> Ledger {
   require owner < roster.members.size
   claim result.account_count == roster.members.size
-  claim result.supply == roster.members[owner].supply
+  claim result.supply == roster.members[owner].supply, result.held == result.supply
   claim every peer in 0..roster.members.size {
     result.link(peer) == Link { capacity: roster.capacity(owner, peer) }
   }

@@ -26,6 +26,7 @@ spec fn avoids_the_waiting(state: Federation, listed: [Recognition]) -> Bool {
 // The same holds after a step's restoring stage, among those who take part in it.
 proof fn no_routing_restores_more(state: Federation, rival: [Recognition]) {
   require state.is_at_rest(), is_routing(state.roster, rival), avoids_the_waiting(state, rival)
+  require guarantees.supplies_suffice(state)
   claim rival.size <= state.accounts.count(holder => holder.is_recognized())
 
   spec ids = guarantees.everyone(state)
@@ -72,6 +73,7 @@ spec fn gain_if_cut_off(state: Federation, rival: [Recognition], id: Int) -> Int
 
 proof fn cut_off_group_gains_nothing(state: Federation, rival: [Recognition]) {
   require state.is_at_rest(), fit_together(state.roster, rival), avoids_the_waiting(state, rival)
+  require guarantees.supplies_suffice(state)
   claim guarantees.everyone(state).sum(id => gain_if_cut_off(state, rival, id)) <= 0
 
   guarantees.excluded_are_cut_off(state)
@@ -92,7 +94,7 @@ proof fn cut_off_group_gains_nothing(state: Federation, rival: [Recognition]) {
 }
 
 proof fn extra_recognition_is_a_gain(state: Federation, rival: [Recognition], id: Int) {
-  require state.is_at_rest(), 0 <= id < state.accounts.size
+  require state.is_at_rest(), guarantees.supplies_suffice(state), 0 <= id < state.accounts.size
   require every found in rival {
     is_unbroken(state.roster, found.chain, found.editor)
       and state.roster.members[found.editor].supply == 0

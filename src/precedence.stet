@@ -29,7 +29,7 @@ pub proof fn restoring_puts_them_first(
   restored: Federation,
   after: Federation,
 ) {
-  require restored.is_at_rest(), identical(restored.roster, after.roster)
+  require restored.is_at_rest(), after.is_settled(), identical(restored.roster, after.roster)
   require every id, holder in restored.accounts {
     not (is_trusted(before, id) and holder.is_waiting)
       and (not holder.is_recognized()
@@ -39,6 +39,7 @@ pub proof fn restoring_puts_them_first(
   claim earlier_editors_come_first(before, after)
 
   spec ids = guarantees.everyone(after)
+  guarantees.supplies_sufficed(restored, after)
   prove ids.count(id => is_recognized(restored, id))
     == restored.accounts.count(holder => holder.is_recognized())
   prove every rival: List<Recognition> {

@@ -39,6 +39,8 @@ fn total_for(totals: Map<AccountId, Size>, peer: AccountId) -> Size {
 
 pub spec fn Account.was_recognized(self) -> Bool { @recalls.was_recognized }
 
+pub spec fn Account.is_in_total_recall(self) -> Bool { @recalls.is_total }
+
 // True once a neighbor's recall has reached it.
 pub spec fn Account.is_recalled_from(self) -> Bool {
   any peer in 0..@ledger.account_count { @owed(peer) > 0 }
@@ -106,7 +108,10 @@ pub spec fn Account.only_recalls_excess(self, owner: Member) -> Bool {
   every peer in 0..@ledger.account_count {
     @owed(peer) == 0
       and (@asked(peer) == 0
-        or (@ledger.link(peer).inflow() < 0 and owner.capacity(peer) < @ledger.link(peer).capacity))
+        or -@ledger.link(peer).inflow() > owner.capacity(peer)
+        or (@recalls.is_total
+          and @ledger.link(peer).inflow() < 0
+          and owner.capacity(peer) < @ledger.link(peer).capacity))
   }
 }
 
@@ -137,7 +142,8 @@ fn Account.accept_recall(edit self, from: AccountId, total: Size) -> List<Notice
   claim identical(self, Account { ..old self, recalls: @recalls }), @follows(old self)
   claim @only_recalled_since(old self), @has_recalled_enough()
   claim every peer: AccountId {
-    @owed(peer) == max((old self).owed(peer), if peer == from { total } else { 0 })
+    (@recalls.is_total and total > 0 and @owed(peer) == @ledger.link(peer).received)
+      or @owed(peer) == max((old self).owed(peer), if peer == from { total } else { 0 })
   }
 
   claim @pushes_fit(result)
@@ -192,11 +198,23 @@ fn Account.owe(edit self, peer: AccountId, total: Size) {
 // Even to the endorsers who haven't asked.
 fn Account.owe_everything(edit self) {
   proved require @stage is :recalling
+  claim @only_owes_more_since(old self)
 
   for peer in @ledger.links.keys() {
+    invariant @only_owes_more_since(old self)
+
     link = @ledger.link(peer)
     if link.inflow() > 0 { @owe(peer, link.received) }
   }
+}
+
+spec fn Account.only_owes_more_since(self, earlier: Account) -> Bool {
+  Recalls { owed, left, creditors, .. } = @recalls
+  identical(self, Account { ..earlier, recalls: @recalls })
+    and identical(@recalls, Recalls { ..earlier.recalls, owed, left, creditors })
+    and every peer: AccountId {
+      @owed(peer) == earlier.owed(peer) or @owed(peer) == @ledger.link(peer).received
+    }
 }
 
 fn Account.own_use(self) -> Size {

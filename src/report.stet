@@ -112,7 +112,7 @@ fn count_units(state: Federation) -> Units {
   proved require state.is_settled()
   claim result.supplied == state.roster.members.sum(member => member.supply)
   claim result.used == state.accounts.count(holder => holder.is_recognized())
-  claim result.used + result.unused == result.supplied
+  claim result.used + result.unused == result.supplied, result.used <= result.supplied
 
   proof guarantees.settled_units_add_up(state)
   Units {

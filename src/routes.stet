@@ -18,7 +18,7 @@ pub proof fn no_spare_unit_can_reach_the_excluded(state: Federation, route: [Int
 
 // The excluded editors are all in a group that has no spare unit, and that no more can enter.
 pub proof fn excluded_are_cut_off(state: Federation) {
-  require state.is_at_rest()
+  require state.is_at_rest(), supplies_suffice(state)
   claim every id in everyone(state) {
     if is_cut_off(state, id) { not has_spare_unit(state, id) } else { not is_excluded(state, id) }
   }
@@ -47,6 +47,27 @@ pub spec fn is_cut_off(state: Federation, id: Int) -> Bool {
   opaque
 
   everyone(state).any(other => is_excluded(state, other)) and height(state, id) < gap(state)
+}
+
+// True if the founders supply enough between them, though one may be overdrawn.
+pub spec fn supplies_suffice(state: Federation) -> Bool {
+  state.is_solvent()
+    or everyone(state).count(id => is_recognized(state, id))
+      <= everyone(state).sum(id => supply(state, id))
+}
+
+// If a step settles, they did so in its earlier stages too.
+pub proof fn supplies_sufficed(earlier: Federation, settled: Federation) {
+  require settled.is_settled(), identical(earlier.roster, settled.roster)
+  require every id, holder in earlier.accounts {
+    not holder.is_recognized() or settled.accounts[id].is_recognized()
+  }
+
+  claim supplies_suffice(earlier)
+
+  all_units_are_held(settled)
+  sum_le(everyone(settled), id => Int(is_recognized(earlier, id)), id => held(settled, id))
+  sum_same(everyone(settled), id => supply(earlier, id), id => supply(settled, id))
 }
 
 spec fn has_spare_unit(state: Federation, id: Int) -> Bool {
@@ -94,7 +115,7 @@ spec fn gap(state: Federation) -> Int {
 }
 
 proof fn gap_divides_spare_from_excluded(state: Federation, excluded: Int) {
-  require state.is_at_rest(), is_excluded(state, excluded)
+  require state.is_at_rest(), supplies_suffice(state), is_excluded(state, excluded)
   claim not is_occupied(state, gap(state))
   claim every id in everyone(state) { not is_excluded(state, id) or height(state, id) < gap(state) }
   claim every id in everyone(state) {
@@ -156,7 +177,7 @@ proof fn spare_units_wait_at_ceiling(state: Federation, founder: Int) {
 // There are too few accounts to fill every height up to the ceiling.
 proof fn ceiling_is_above_gap(state: Federation, founder: Int, excluded: Int) {
   require state.is_at_rest(), has_spare_unit(state, founder), is_excluded(state, excluded)
-  require state.accounts[founder].height >= state.accounts[founder].ceiling
+  require supplies_suffice(state), state.accounts[founder].height >= state.accounts[founder].ceiling
   claim gap(state) <= height(state, founder)
 
   if gap(state) > height(state, founder) {
@@ -185,19 +206,30 @@ proof fn levels_need_accounts(state: Federation, limit: Int) {
 
 // Only founders and recognized editors rise, and a founder's spare unit recognizes nobody.
 proof fn few_accounts_rise(state: Federation, founder: Int, limit: Int) {
-  require state.is_at_rest(), has_spare_unit(state, founder)
+  require state.is_at_rest(), supplies_suffice(state), has_spare_unit(state, founder)
   claim raised_count(state, limit)
     < state.roster.members.count(member => member.supply > 0)
       + state.roster.members.sum(member => member.supply)
 
   spec all = everyone(state)
   all_units_are_held(state)
-  sums.sum_less(
-    all,
-    founder,
-    id => Int(0 < height(state, id) < limit),
-    id => Int(supply(state, id) > 0) + held(state, id),
-  )
+  if all.first_where(id => held(state, id) < 0) is some(overdrawn) {
+    // Then the spare unit may be needed, but the overdrawn founder is at the bottom.
+    sums.sum_less(
+      all,
+      overdrawn,
+      id => Int(0 < height(state, id) < limit),
+      id => Int(supply(state, id) > 0) + Int(is_recognized(state, id)),
+    )
+  } else {
+    sums.sum_less(
+      all,
+      founder,
+      id => Int(0 < height(state, id) < limit),
+      id => Int(supply(state, id) > 0) + held(state, id),
+    )
+  }
+
   prove raised_count(state, limit)
     < all.count(id => supply(state, id) > 0) + all.sum(id => held(state, id))
   prove all.sum(id => supply(state, id)) == state.roster.members.sum(member => member.supply)

@@ -56,6 +56,7 @@ pub type Simulation {
 
 pub fn Simulation.new(take roster: Roster, faults: Faults) -> Simulation {
   claim identical(result.state().roster, old roster) and result.state().stage is :open
+  claim result.state().is_solvent()
 
   (nodes, hosts) = nodes_for(roster)
   Simulation {
