@@ -123,7 +123,7 @@ pub fn Simulation.run<E>(edit self, watch: fn(Int, Event) fails E) {
     for event in @run_round() { watch(@round, event) }
   }
 
-  prove @state().is_quiet()
+  proof @idle_nodes_await_nothing()
   proof @state().quiet_is_at_rest()
 }
 
@@ -177,6 +177,21 @@ fn Simulation.run_until_quiet<E>(edit self, watch: fn(Int, Event) fails E) {
 
   while not @is_quiet() {
     for event in @run_round() { watch(@round, event) }
+  }
+
+  proof @idle_nodes_await_nothing()
+}
+
+proof fn Simulation.idle_nodes_await_nothing(self) {
+  require @is_quiet()
+  claim @state().is_quiet()
+
+  // Each account has a node, which would have a timer for any answer that it awaited.
+  prove every id, holder in @state().accounts {
+    @nodes[@hosts[id]].is_idle()
+      and @nodes[@hosts[id]].is_caught_up(@gate)
+      and holder.is_at_rest()
+      and every peer in 0..@hosts.size { not holder.awaits(peer) }
   }
 }
 
