@@ -38,10 +38,7 @@ pub proof fn restoring_puts_them_first(
 
   claim earlier_editors_come_first(before, after)
 
-  spec ids = guarantees.everyone(after)
   guarantees.supplies_sufficed(restored, after)
-  prove ids.count(id => is_recognized(restored, id))
-    == restored.accounts.count(holder => holder.is_recognized())
   prove every rival: List<Recognition> {
     if is_routing(after.roster, rival) and passes_only_the_trusted(before, rival) {
       rival.size <= kept_count(before, after)
