@@ -596,6 +596,14 @@ test "a trace of a step comes first, and the Network line covers the whole histo
   ) == CommandResult { stdout: expected }
 }
 
+test "a lowering only adds to a trace, and its rehearsal prints nothing" with scenarios {
+  command = "follow roster.txt changes.txt --trace"
+  start = sections(run_with_files(command, pair, "").stdout)
+  later = sections(run_with_files(command, pair, "step trim\nfounder ada@en 1").stdout)
+  expect later.events.starts_with(start.events) and later.events.count("step trim begins") == 1
+  expect later.summary == start.summary + "Step trim: 1 of 1 recognized\n"
+}
+
 const example_changes: Str = embed "../examples/changes.txt"
 
 test "the example's withdrawal unseats only the fakes" with scenarios {

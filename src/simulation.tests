@@ -355,6 +355,24 @@ test "editors behind a lowered endorsement give way to a lowered supply, the far
   expect run.state().recognized() == if supply == 1 { [1] } else { [1, 2] }
 }
 
+test "a founder's editors give way if a recall takes the spare units that a lowering needs" {
+  given = roster_file.parse("""
+    founder ada@en 1
+    founder bea@de 1
+    endorse bea@de ada@en 1
+    endorse ada@en cyd@fr 2
+    endorse cyd@fr dov@es 1
+    """)
+  var next = copy given, run = started(given, random_faults(each(0..10)))
+  run.follow("raise", with_supply(given, 0, 2), (_, _) => {})
+  expect run.state().carried(1, 0) == 1 and run.state().accounts[0].ledger.held == 1
+
+  // Ada's supply goes back to 1, as her spare unit goes to Bea.
+  next.apply(:withdraw(1, 0))
+  run.follow("next", next, (_, _) => {})
+  expect run.state().recognized() == [2]
+}
+
 // Gives some founders a supply that's near what they have out, and so is often too low.
 fn with_tight_supplies(given: Roster, before: Federation, edit rng: random.Rng) -> Roster {
   var next = copy given
