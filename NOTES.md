@@ -4,6 +4,11 @@
 - May a lowered supply unseat an editor? The ticket doesn't say, and rule 5 forbids it, so here it
   may not. If the difference can't be freed without breaking that rule, the `founder` line is refused
   as one that can't be carried out.
+- Must a lowering be accepted if it works only for one particular choice of other editors to pass
+  units on? Here timing decides that competition, so it may be refused. Finding such a choice is a
+  set-cover search, and rule 8 keeps the simulation from making it for the nodes.
+- Does "how many units there are", in rule 8, include whether a step removes units that are in use?
+  Here it does. The nodes aren't told whose they are.
 
 ## Rules that must always hold
 1. Trust units are never created or lost in a transfer, whatever the network drops, repeats or
@@ -39,12 +44,15 @@
   step has taken effect.
 - Units that only went around a ring of endorsements count as carried.
 - A founder's supply may be lowered past its spare units. Other founders then take over its editors
-  where they can, and editors whom rule 5 doesn't protect in that step give way.
+  where they can, and editors whom rule 5 doesn't protect in that step give way. That includes those
+  behind a lowered endorsement whose units still fit it.
+- If the nodes can't carry out several of a step's lowerings together, the refusal names just one.
 - An account in a file of changes is also refused if it only looks like one in the roster.
 - Two steps may have the same name, and `endorse` may set the capacity that already stands.
 - Founders can be endorsed, and pass on each other's units, but none ends with more than it supplied.
 - Beyond its own accounts and their neighbors, a node knows only two numbers that are fixed for each
-  step: how many accounts there are, and the height at which a founder takes its units back.
+  step: how many accounts there are, and the height at which a founder takes its units back. It also
+  knows whether the step lowers some supply below what that founder's endorsements carry.
 - In a step, an editor may lose recognition and regain it, and only the trace shows that. Any step,
   even an empty one, may change the chain that's printed for an editor who stays recognized.
 - A crash keeps a node's books, recalls and heights. It wipes its timers and what it heard of its

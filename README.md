@@ -57,7 +57,7 @@ their books through each step in a second file. One of the two files may be `-`.
     step march                  # begins a step, whose lines take effect together
     endorse ada@en bob@de 2     # adds an endorsement, or sets its capacity
     withdraw ada@en carl@fr     # removes one that stands
-    founder ada@en 8            # raises a founder's supply to 8
+    founder ada@en 8            # raises or lowers a founder's supply to 8
     editor hana@ja              # mentions an account
 
 A step may be empty, and can change each endorsement or founder only once.
@@ -79,8 +79,31 @@ editor from a founder, and otherwise a loss is marked `bottleneck`. Those who we
 a step come first, and any units that remain go to anyone in need. `--restarts` counts the crashes
 in each step. `--trace` prints the events first, and adds a `Network` line for the whole history.
 
+### Lowering a supply
+
+Spare units wait for the next careless endorsement. This takes the three in examples/careless.txt
+out of circulation:
+
+    $ printf 'step trim\nfounder ada@en 3\n' | tmp/main follow examples/careless.txt -
+    Start: 7 of 11 recognized
+    Step trim: 7 of 11 recognized
+    ...
+    Units: 7 supplied, 7 used, 0 left with founders
+
+If the founder's own spare units aren't enough, other founders take over its editors. Lowering a
+supply never unseats anyone by itself. Only those editors can give way whom the same step puts at
+risk, by withdrawing or lowering an endorsement whose units led to them. If the nodes can't free the
+difference, as with `founder ada@en 2` above, the line is refused like any other mistake.
+
 ## Limits
 
+- An endorsement counts as carrying units even if they only went around a ring of endorsements. No
+  printed chain shows those, so an editor can lose recognition though no printed chains link them
+  to what was withdrawn.
+- A lowering is accepted whenever the editors who aren't at risk can all have chains through just
+  founders and each other. If they need chains through other editors, who compete for the same
+  units, timing decides, and it may be refused though another choice of editors would have worked.
+  On small random rosters, that was so of 7 in 2,771 refusals. The seed also affects who is at risk.
 - Timing decides any other competition between editors, so the seed can change who is recognized,
   though not how many. If the supply is short, a fake near a founder can beat a more distant honest
   editor.
@@ -94,14 +117,20 @@ The nodes run the push-relabel method for maximum flow. Every account has a heig
 run downhill. An account that's stuck with some rises until it can pass them on or return them.
 Messages carry running totals, so a repeat changes nothing and any later one makes up for a loss.
 
-A step has three stages, and the simulation tells the nodes when all have settled each one.
+A step has up to four stages, and the simulation tells the nodes when all have settled each one.
 
 1. Endorsers recall what a withdrawn or lowered endorsement can no longer carry. An account passes a
    recall on before it gives up its own unit. Units that only went around a ring of endorsements
    leave debts that cancel out, and these are written off.
-2. The other changes take effect, and spare units are routed afresh, while the editors who weren't
-   recognized before the step refuse them.
-3. Spare units are routed to anyone.
+   Then the other changes take effect.
+2. Spare units are routed to overdrawn founders, while the editors who have none refuse them.
+3. Spare units are routed afresh, while the editors who weren't recognized before the step refuse them.
+4. Spare units are routed to anyone.
+
+A founder is overdrawn while it has more units out than its lowered supply. It draws units as an
+editor in need does, and they leave circulation. If it's still overdrawn at the end, the step is
+refused. Stage 2 happens only if a supply is lowered below what its founder's endorsements carry.
+The recall before it is then total: every editor at risk gives up their unit, until stage 3.
 
 | In src/ | Has |
 |-|-|
@@ -124,7 +153,8 @@ and further with many founders or communities. Fakes count as accounts, even if 
 | One founder endorses 20,000 editors for 2 units each, and has a unit to spare | 150 seconds |
 
 Each step of `follow` offers the spare units twice, so it takes two or three times as long as a run,
-even if it's empty.
+even if it's empty. With `--trace`, the history up to the last lowering is run twice, so that a
+refusal prints nothing.
 
 | Roster | Steps | `follow` takes about |
 |-|-|-|
@@ -132,23 +162,26 @@ even if it's empty.
 | `invent --editors 1000 --fakes 1000` | One that withdraws the careless endorsement | 6 seconds |
 | The same | 20 empty ones | 95 seconds |
 | `invent --editors 3000 --fakes 3000` | One that withdraws the careless endorsement | 70 seconds |
+| The same | One that lowers a supply from 3,000 to 300 | 60 seconds |
 | 100,000 fakes, all recognized by one endorsement | Two that lower it, and then withdraw it | 12 seconds |
+| The same | One that lowers it, and lowers the supply to 10 | 12 seconds |
 
 ## What's proved
 
 These hold at every moment, for any order of deliveries, losses, duplicates and restarts:
 
 - The units that accounts hold and those in transit add up to what the founders supplied, so a
-  raise adds just its difference. Any message that gets through completes all the transfers that it
-  counts.
+  change of supply adds or removes just its difference. An overdrawn founder counts as holding less
+  than none, and no transfer adds to an overdraft. Any message that gets through completes all the
+  transfers that it counts.
 - No endorsement carries more than its capacity, and no push along it is larger than that. Here and
   in the next rule, the old capacities stand until a step's units have been recalled.
 - A group without a founder never has more recognized editors than its incoming endorsements can
   carry.
 - A run keeps the roster that was read, and an editor who is recognized in it stays recognized.
 - In a step, an editor loses recognition only if an endorsement that it withdrew or lowered was
-  carrying units, and led to them directly or by others that were carrying units. That goes by the
-  books, which can also have units going around a ring that no printed chain shows.
+  carrying units, and led to them directly or by others that were carrying units. That holds whatever
+  the step does to supplies, and even if it's refused.
 - A node changes only its own community's accounts, and sends only their messages. It's only handed
   messages for those, and can't read another account. That last part also rests on a line in
   package.stet, which the compiler enforces.
@@ -156,7 +189,8 @@ These hold at every moment, for any order of deliveries, losses, duplicates and 
 These hold of every run that ends and every step that settles, whatever the faults were:
 
 - No unit is left in transit. Each recognized editor has exactly one, and the founders have the
-  rest, none more than it supplied. The three numbers worked out for the `Units` line add up.
+  rest, none more than it supplied. No founder is overdrawn. The three numbers worked out for the
+  `Units` line add up.
 - No founder's spare unit has a route to an excluded editor, even by sending other units back.
 - No other way of routing the units within the supplies and capacities could recognize more editors.
 - The search for chains ends and can't panic. It gives one chain for each recognized editor and no
@@ -168,8 +202,8 @@ These hold of every run that ends and every step that settles, whatever the faul
 
 Where the proofs stop:
 
-- They don't say that a run or a step ends. Outside the search for chains, they don't rule out a
-  panic either.
+- They don't say that a run or a step ends, or that any step is accepted. Outside the search for
+  chains, they don't rule out a panic either.
 - They start from the roster that the parser returns, or that a step's changes leave, and stop at
   the lists and numbers that the report turns into text.
 - At each stage of a step, the simulation hands every account its own supply and endorsements. No
@@ -191,6 +225,8 @@ These are only tested, mostly with random faults on random rosters. Those are ei
 to 16 accounts, or lines of up to 48 with numbers up to 2^56. test/run.sh runs a few larger ones.
 
 - The nodes settle, without a panic.
+- The nodes refuse only a lowered supply, and never if the editors who aren't at risk can all have
+  chains through just founders and each other.
 - Each exclusion is explained once, an editor is called unconnected just when no endorsements lead
   to them from a founder, and faults don't change the bottlenecks' groups.
 - The faults that are asked for happen, and the trace tells of each recognition, each loss of one and
