@@ -154,6 +154,19 @@ pub fn Federation.begin_recall(edit self, next: Roster) {
 
     holder.begin_recall(next.members[id], is_total)
   }
+
+  // Even a total recall begins only at lowered endorsements that carry units.
+  prove every from in 0..@accounts.size {
+    every to in 0..@accounts.size {
+      if @accounts[from].asked(to) > 0 { is_marked(@at_risk, to) }
+    }
+  } by {
+    prove @accounts[from].only_recalls_excess(next.members[from])
+    prove @accounts[from].asked(to) == 0
+      or ((old self).link(from, to).inflow() < 0
+        and next.capacity(from, to) < (old self).link(from, to).capacity)
+    prove is_marked(@at_risk, to) == (old self).is_downstream(next, to)
+  }
 }
 
 // Moves on to a later roster. Each account is told only its own supply and endorsements.
@@ -321,7 +334,11 @@ pub fn Federation.deliver(edit self, at: Size) -> List<Notice> {
   claim @link(@in_flight[at].to, @in_flight[at].from).received >= @in_flight[at].sent
 
   statement = @in_flight[at]
-  @accounts[statement.to].receive(statement)
+  notices = @accounts[statement.to].receive(statement)
+
+  // So any recall that it passes on stays among those at risk.
+  prove not @accounts[statement.to].is_recalled_from() or is_marked(@at_risk, statement.to)
+  notices
 }
 
 // The last statement in flight takes its place.

@@ -151,6 +151,10 @@ proof fn no_step_crosses_gap(state: Federation, from: Int, to: Int) {
 
   prove exists(state, from) and exists(state, to)
   prove state.link(from, to).room() > 0
+
+  // It's at most a step down, and can't land in the gap.
+  prove height(state, from) <= height(state, to) + 1
+  prove everyone(state)[to] == to and is_occupied(state, height(state, to))
 }
 
 // A founder below the ceiling keeps units only after giving out one for every account, which is
