@@ -170,44 +170,46 @@ refusal prints nothing.
 
 These hold at every moment, for any order of deliveries, losses, duplicates and restarts:
 
-- The units that accounts hold and those in transit add up to what the founders supplied, so a
-  change of supply adds or removes just its difference. An overdrawn founder counts as holding less
-  than none, and no transfer adds to an overdraft. Any message that gets through completes all the
-  transfers that it counts.
+- No unit is created or lost. Those that accounts hold and those in transit add up to what the
+  founders supply, so a change of supply adds or removes just its difference. Units that a founder
+  has out beyond a lowered supply count as its debt, and no transfer adds to that debt.
+- Any message that gets through completes all the transfers that it counts.
 - No endorsement carries more than its capacity, and no push along it is larger than that. Here and
   in the next rule, the old capacities stand until a step's units have been recalled.
 - A group without a founder never has more recognized editors than its incoming endorsements can
   carry.
 - A run keeps the roster that was read, and an editor who is recognized in it stays recognized.
-- In a step, an editor loses recognition only if an endorsement that it withdrew or lowered was
-  carrying units, and led to them directly or by others that were carrying units. That holds whatever
-  the step does to supplies, and even if it's refused.
-- A node changes only its own community's accounts, and sends only their messages. It's only handed
-  messages for those, and can't read another account. That last part also rests on a line in
-  package.stet, which the compiler enforces.
+- In a step, only editors at risk can lose recognition, whatever it does to supplies. An editor is at
+  risk if an endorsement that the step withdraws or lowers was carrying units, and led to them
+  directly or by others that were carrying units. That's so even if the units fit the lower capacity.
+- A node is handed messages only for its own community's accounts, and can read, change and speak
+  for no others. The ban on reading also rests on a line in package.stet, which the compiler enforces.
 
-These hold of every run that ends and every step that settles, whatever the faults were:
+These hold at the end of every run and every accepted step, whatever the faults were:
 
 - No unit is left in transit. Each recognized editor has exactly one, and the founders have the
-  rest, none more than it supplied. No founder is overdrawn. The three numbers worked out for the
-  `Units` line add up.
+  rest, none more than it supplied. The three numbers worked out for the `Units` line add up.
 - No founder's spare unit has a route to an excluded editor, even by sending other units back.
 - No other way of routing the units within the supplies and capacities could recognize more editors.
 - The search for chains ends and can't panic. It gives one chain for each recognized editor and no
   others, and each leads from a founder to its editor by endorsements in the roster.
 - Those chains fit all the supplies and capacities at once, and pass only through founders and
   recognized editors.
-- Of the editors who were recognized before a step, at least as many still are as could be by chains
-  through only founders and each other.
+- Earlier editors come first: a step keeps at least as many of them as could have chains through
+  only founders and each other. That says how many stay, and not which.
 
 Where the proofs stop:
 
+- They don't say that the nodes manage to carry out a step's withdrawals and lowerings. Every step
+  checks that, as the next section says, and the rules above hold for it because of those checks.
 - They don't say that a run or a step ends, or that any step is accepted. Outside the search for
   chains, they don't rule out a panic either.
-- They start from the roster that the parser returns, or that a step's changes leave, and stop at
-  the lists and numbers that the report turns into text.
-- At each stage of a step, the simulation hands every account its own supply and endorsements. No
-  claim says that it hands over no more.
+- They start from the roster that the nodes are given, and stop at the lists and numbers that the
+  report turns into text. That `follow` gives them the roster that your files describe is only tested.
+- They assume that all nodes begin each stage of a step together, with no message in flight. The
+  simulation sees to that, so no late message from an earlier stage ever arrives.
+- At each stage, the simulation hands every account its own supply and endorsements. It isn't proved
+  to hand over no more.
 - They assume that nodes follow the rules, that messages aren't forged or altered, and that what a
   node has saved survives a crash.
 - The nodes add to one list of events, for the trace. None reads it, but nothing enforces that.
@@ -217,9 +219,10 @@ Where the proofs stop:
 The bottlenecks aren't proved. Each run checks that every bottleneck's recognized editors use up its
 limits exactly, and panics if they don't.
 
-The proofs about a step rest on three things that each step checks after its recall, and panics
-without: every endorsement is within its new capacity, writing off debts changes nobody's holdings,
-and no editor has gained recognition.
+Each step checks at its end that no founder has more units out than its supply, and is refused if one
+has. After its recall, it also checks three things, and panics if one fails: every endorsement is
+within its new capacity, writing off the debts around a ring changes nobody's holdings, and no editor
+has gained recognition.
 
 These are only tested, mostly with random faults on random rosters. Those are either tangles of up
 to 16 accounts, or lines of up to 48 with numbers up to 2^56. test/run.sh runs a few larger ones.
