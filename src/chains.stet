@@ -81,6 +81,7 @@ pub fn recognitions(state: Federation) -> List<Recognition> {
     invariant listed.size == state.accounts[..editor].count(earlier => earlier.is_recognized())
     invariant tracer.is_within(state),
       tracer.knows_suppliers(state),
+      tracer.knows_depths(state),
       tracer.is_balanced(state, editor)
     invariant every from in 0..state.accounts.size {
       tracer.untraced[from] + starts_at(listed, from)
@@ -93,6 +94,7 @@ pub fn recognitions(state: Federation) -> List<Recognition> {
     if not holder.is_recognized() { continue }
     chain = tracer.shortest_chain(state, editor)
     proof only_the_trusted_pass_units_on(state)
+    prove tracer.untraced[chain[0]] > 0
     spec before = tracer
     tracer.use_up(chain)
     proof chain_keeps_balance(state, before, tracer, chain, editor)
@@ -102,26 +104,33 @@ pub fn recognitions(state: Federation) -> List<Recognition> {
   listed
 }
 
+// Using units up never brings an account nearer to the founders, so what one search learns about
+// `depths` and `tried` holds for all the later ones.
 type Tracer {
   suppliers: List<List<AccountId>>,  // For each account, the endorsers whose units reached it.
   untraced: List<Int>,  // For each founder, the units that it gave out and no chain has used yet.
   traced: Map<(AccountId, AccountId), Int> = Map(),  // How many chains use each endorsement.
+  depths: List<Size>,  // For each account, the fewest hops that an unused unit may have come by.
+  tried: List<Size>,  // For each account, how many of its suppliers are no use at that depth.
 }
 
 fn Tracer.new(state: Federation) -> Tracer {
   proved require state.is_solvent()
-  claim result.knows_suppliers(state)
+  claim result.knows_suppliers(state), result.knows_depths(state)
 
   Tracer {
     suppliers: state.accounts.map(holder => {
       holder.ledger.links.keys().filter(peer => state.carried(peer, holder.id) > 0)
     }),
     untraced: state.accounts.map(holder => holder.ledger.supply - holder.ledger.held),
+    depths: List.filled(state.accounts.size, 0),
+    tried: List.filled(state.accounts.size, 0),
   }
 }
 
 fn Tracer.use_up(edit self, chain: [AccountId]) {
-  proved require chain.size > 0, chain[0] < @untraced.size
+  proved require chain.size > 0, chain[0] < @untraced.size, @untraced[chain[0]] > 0
+  claim identical(self, Tracer { ..old self, untraced: @untraced, traced: @traced })
   claim @untraced == (old @untraced).with_item_at(chain[0], (old @untraced)[chain[0]] - 1)
   claim every from: AccountId {
     every to: AccountId {
@@ -145,10 +154,13 @@ fn Tracer.use_up(edit self, chain: [AccountId]) {
   }
 }
 
-// Searches backward from the editor, breadth first, along units that no chain has used yet.
-fn Tracer.shortest_chain(self, state: Federation, editor: AccountId) -> List<AccountId> {
-  proved require @is_within(state), @knows_suppliers(state), @is_balanced(state, editor)
+// Walks backward from the editor, along units that no chain has used yet, and always to a lesser
+// depth. An account that has no such way on is deeper than was thought, and the walk backs out.
+fn Tracer.shortest_chain(edit self, state: Federation, editor: AccountId) -> List<AccountId> {
+  proved require @is_within(state), @knows_suppliers(state), @knows_depths(state)
   proved require editor < state.accounts.size, state.accounts[editor].is_recognized()
+  proved require @is_balanced(state, editor)
+  claim @only_searched_since(old self), @knows_depths(state)
   claim is_unbroken(state.roster, result, editor)
   claim @untraced[result[0]] > 0
   claim every id in result {
@@ -159,89 +171,65 @@ fn Tracer.shortest_chain(self, state: Federation, editor: AccountId) -> List<Acc
     every to in 0..state.accounts.size { crossings(result, from, to) <= @left(state, from, to) }
   }
 
-  var next = Map<AccountId, AccountId>(), waiting = Deque<AccountId>()
-  waiting.push_back(editor)
-  while waiting.pop_front() is some(to) {
-    invariant @are_usable_hops(state, editor, next)
-    invariant @is_frontier(state, editor, next, waiting.items())
-    decreases unreached_count(state, next) + waiting.size
+  var walk: List<AccountId> = [editor]
+  loop {
+    invariant @only_searched_since(old self), @knows_depths(state), @is_walk(state, editor, walk)
+    decreases (@room_to_deepen(), state.accounts.size - walk.size)
 
-    spec work_left = unreached_count(state, next) + waiting.size
-    for at, from in @suppliers[to] {
-      invariant @are_usable_hops(state, editor, next)
-      invariant @is_frontier(state, editor, next, [to] + waiting.items())
-      invariant unreached_count(state, next) + waiting.size == work_left
-      invariant every tried in @suppliers[to][..at] {
-        @left(state, tried, to) <= 0 or is_reached(editor, next, tried)
-      }
-
-      traced = Size(@traced.get((from, to)) else 0)
-      if from == editor or next.has(from) or state.carried(from, to) <= traced { continue }
-      spec before = next
-      next[from] = to
-      proof one_fewer_unreached(state, before, next, from)
-      if state.roster.members[from].is_founder() and @untraced[from] > 0 {
-        return follow(state.roster, next, from, editor)
-      }
-
-      waiting.push_back(from)
+    proof depth_is_limited(state, self, editor)
+    to = walk[walk.size - 1]
+    if @untraced[to] > 0 { break }
+    if @next_supplier(state, to) is some(from) {
+      walk.push(from)
+    } else {
+      @deepen(state, to)
+      if walk.size > 1 { _ = walk.pop() }
     }
   }
 
-  proof search_cannot_run_dry(state, self, editor, next)
-  prove false
-  panic("units are conserved, so each one can be traced to a founder")
-}
-
-spec fn are_endorsements(roster: Roster, next: Map<AccountId, AccountId>) -> Bool {
-  every from, to in next {
-    from < roster.members.size
-      and to < roster.members.size
-      and roster.members[from].endorses.has(to)
-  }
-}
-
-// When the search reached an account, counting from the editor at -1.
-spec fn order(next: Map<AccountId, AccountId>, id: AccountId) -> Int {
-  next.entry_list().find_where(entry => entry.key == id) else -1
-}
-
-// True if each hop leads to the editor, or to an account that the search had reached before.
-spec fn lead_to(editor: AccountId, next: Map<AccountId, AccountId>) -> Bool {
-  not next.has(editor) and every from, to in next {
-    (to == editor or next.has(to)) and order(next, to) < order(next, from)
-  }
-}
-
-fn follow(
-  roster: Roster,
-  next: Map<AccountId, AccountId>,
-  founder: AccountId,
-  editor: AccountId,
-) -> List<AccountId> {
-  require founder < roster.members.size, roster.members[founder].is_founder()
-  proved require are_endorsements(roster, next), lead_to(editor, next), next.has(founder)
-  claim is_unbroken(roster, result, editor) and result[0] == founder
-  claim every id in result { id == editor or next.has(id) }
-  claim every from: AccountId {
-    every to: AccountId { crossings(result, from, to) <= Int(next.get(from) == to) }
-  }
-
-  var chain: List<AccountId> = [founder], last = founder
-  while last != editor {
-    invariant is_unbroken(roster, chain, last) and chain[0] == founder
-    invariant every from: AccountId {
-      every to: AccountId {
-        crossings(chain, from, to)
-          <= Int(next.get(from) == to and order(next, from) > order(next, last))
-      }
-    }
-
-    decreases order(next, last) + 1
-
-    last = next.get(last) else panic("the search started from the editor")
-    chain.push(last)
-  }
-
+  chain = walk.reversed()
+  proof walk_is_a_chain(state, self, editor, walk, chain)
   chain
+}
+
+// The first supplier at a lesser depth whose units aren't all used.
+fn Tracer.next_supplier(edit self, state: Federation, to: AccountId) -> AccountId? {
+  proved require @is_within(state), @knows_suppliers(state), @knows_depths(state)
+  proved require to < state.accounts.size
+  claim identical(self, Tracer { ..old self, tried: @tried }), @knows_depths(state)
+  claim if result is some(from) {
+    from < state.accounts.size and @is_hop(state, from, to)
+  } else {
+    every from in 0..state.accounts.size { not @is_hop(state, from, to) }
+  }
+
+  while @suppliers[to].get(@tried[to]) is some(from) {
+    invariant identical(self, Tracer { ..old self, tried: @tried }), @knows_depths(state)
+    decreases @suppliers[to].size - @tried[to]
+
+    if @depths[from] < @depths[to] and state.carried(from, to) > (@traced.get((from, to)) else 0) {
+      return from
+    }
+
+    @tried[to] += 1
+  }
+
+  prove every from in @suppliers[to] { not @is_hop(state, from, to) }
+  prove every from in 0..state.accounts.size {
+    guarantees.carried(state, from, to) == 0 or @suppliers[to].has(from)
+  }
+
+  none
+}
+
+fn Tracer.deepen(edit self, _state: Federation, id: AccountId) {
+  proved require @knows_suppliers(_state), @knows_depths(_state), id < _state.accounts.size
+  proved require @untraced[id] <= 0, @depths[id] < _state.accounts.size
+  proved require every from in 0.._state.accounts.size { not @is_hop(_state, from, id) }
+  claim @only_searched_since(old self), @knows_depths(_state)
+  claim @depths == (old @depths).with_item_at(id, (old @depths)[id] + 1)
+  claim @room_to_deepen() < (old self).room_to_deepen()
+
+  @depths[id] += 1
+  @tried[id] = 0
 }

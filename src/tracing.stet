@@ -51,73 +51,45 @@ spec fn Tracer.is_balanced(self, state: Federation, next_editor: Int) -> Bool {
   }
 }
 
-spec fn is_reached(editor: AccountId, next: Map<AccountId, AccountId>, id: Int) -> Bool {
-  id == editor or has_hop(next, id)
+// True if no depth is overstated, and no supplier was passed over that could be of use.
+spec fn Tracer.knows_depths(self, state: Federation) -> Bool {
+  @depths.size == state.accounts.size
+    and @tried.size == state.accounts.size
+    and @untraced.size == state.accounts.size
+    and @suppliers.size == state.accounts.size
+    and every to in 0..state.accounts.size {
+      @depths[to] <= state.accounts.size
+        and (@untraced[to] <= 0 or @depths[to] == 0)
+        and (every from in 0..state.accounts.size {
+          @left(state, from, to) <= 0 or @depths[to] <= @depths[from] + 1
+        })
+        and every at, from in @suppliers[to] { at >= @tried[to] or not @is_hop(state, from, to) }
+    }
 }
 
-spec fn has_hop(next: Map<AccountId, AccountId>, id: Int) -> Bool {
-  0 <= id <= 1 << 56 and next.has(id)
+spec fn Tracer.depth(self, id: Int) -> Int {
+  if 0 <= id < @depths.size { @depths[id] } else { 0 }
 }
 
-spec fn unreached_count(state: Federation, next: Map<AccountId, AccountId>) -> Int {
-  range_list(0, state.accounts.size).count(id => not has_hop(next, id))
+// True if a walk may go back along this endorsement.
+spec fn Tracer.is_hop(self, state: Federation, from: Int, to: Int) -> Bool {
+  @left(state, from, to) > 0 and @depth(from) < @depth(to)
 }
 
-// True if the search has reached everyone whose unused units come to this account.
-spec fn Tracer.is_searched(
-  self,
-  state: Federation,
-  editor: AccountId,
-  next: Map<AccountId, AccountId>,
-  id: Int,
-) -> Bool {
-  every from in 0..state.accounts.size {
-    @left(state, from, id) <= 0 or is_reached(editor, next, from)
-  }
+spec fn Tracer.only_searched_since(self, earlier: Tracer) -> Bool {
+  identical(self, Tracer { ..earlier, depths: @depths, tried: @tried })
 }
 
-// True if each hop has an unused unit, and none starts at a founder who would have ended the
-// search.
-spec fn Tracer.are_usable_hops(
-  self,
-  state: Federation,
-  editor: AccountId,
-  next: Map<AccountId, AccountId>,
-) -> Bool {
-  are_endorsements(state.roster, next)
-    and lead_to(editor, next)
-    and every from, to in next { @left(state, from, to) > 0 and @untraced[from] <= 0 }
-}
+spec fn Tracer.room_to_deepen(self) -> Int { @depths.sum(depth => @depths.size - depth) }
 
-// True if the search has reached these accounts, and has finished with all the others that it has.
-spec fn Tracer.is_frontier(
-  self,
-  state: Federation,
-  editor: AccountId,
-  next: Map<AccountId, AccountId>,
-  waiting: [AccountId],
-) -> Bool {
-  (every id in waiting { is_reached(editor, next, id) }) and every id in 0..state.accounts.size {
-    not is_reached(editor, next, id) or waiting.has(id) or @is_searched(state, editor, next, id)
-  }
-}
-
-proof fn one_fewer_unreached(
-  state: Federation,
-  before: Map<AccountId, AccountId>,
-  after: Map<AccountId, AccountId>,
-  found: AccountId,
-) {
-  require found < state.accounts.size, not before.has(found)
-  require every id: AccountId { after.has(id) == (before.has(id) or id == found) }
-  claim unreached_count(state, after) == unreached_count(state, before) - 1
-
-  count_differs_at(
-    range_list(0, state.accounts.size),
-    found,
-    id => not has_hop(before, id),
-    id => not has_hop(after, id),
-  )
+// True if it goes back from the editor along unused units, a depth at a time.
+spec fn Tracer.is_walk(self, state: Federation, editor: AccountId, walk: [AccountId]) -> Bool {
+  walk.size > 0
+    and walk[0] == editor
+    and (every at, id in walk {
+      id < state.accounts.size and @depth(id) == @depth(editor) - at
+    })
+    and every at in 1..walk.size { @left(state, walk[at], walk[at - 1]) > 0 }
 }
 
 proof fn starts_balanced(state: Federation, tracer: Tracer) {
@@ -193,27 +165,96 @@ proof fn chain_leaves_what_it_enters(chain: [AccountId], account_count: Int, id:
   }
 }
 
-// A search that ended would have found a group that gains units, though none come in.
-proof fn search_cannot_run_dry(
+proof fn walk_is_a_chain(
   state: Federation,
   tracer: Tracer,
   editor: AccountId,
-  next: Map<AccountId, AccountId>,
+  walk: [AccountId],
+  chain: [AccountId],
 ) {
-  require tracer.is_within(state), tracer.is_balanced(state, editor)
-  require editor < state.accounts.size, state.accounts[editor].is_recognized()
-  require every id in 0..state.accounts.size { not next.has(id) or tracer.untraced[id] <= 0 }
-  claim any id in 0..state.accounts.size {
-    is_reached(editor, next, id) and not tracer.is_searched(state, editor, next, id)
+  require tracer.is_within(state), tracer.is_walk(state, editor, walk), chain == walk.reversed()
+  require tracer.untraced[walk[walk.size - 1]] > 0
+  claim is_unbroken(state.roster, chain, editor) and tracer.untraced[chain[0]] > 0
+  claim every id in chain {
+    id == editor or any to in 0..state.accounts.size { guarantees.carried(state, id, to) > 0 }
   }
 
+  claim every from in 0..state.accounts.size {
+    every to in 0..state.accounts.size {
+      crossings(chain, from, to) <= tracer.left(state, from, to)
+    }
+  }
+
+  prove every at, id in chain { id == walk[walk.size - 1 - at] }
+  prove every at in 1..chain.size { tracer.is_hop(state, chain[at - 1], chain[at]) }
+  prove every at in 1..chain.size { guarantees.carried(state, chain[at - 1], chain[at]) > 0 }
+  prove every at, id in chain {
+    id == editor or (at + 1 < chain.size and guarantees.carried(state, id, chain[at + 1]) > 0)
+  }
+
+  prove every from in 0..state.accounts.size {
+    every to in 0..state.accounts.size {
+      crossings(chain, from, to) <= tracer.left(state, from, to)
+    }
+  } by {
+    no_hop_is_repeated(state, tracer, chain, from, to)
+  }
+}
+
+proof fn no_hop_is_repeated(
+  state: Federation,
+  tracer: Tracer,
+  chain: [AccountId],
+  from: Int,
+  to: Int,
+) {
+  require chain.size > 0
+  require every at in 1..chain.size { tracer.is_hop(state, chain[at - 1], chain[at]) }
+  claim crossings(chain, from, to) <= Int(
+    tracer.left(state, from, to) > 0 and tracer.depth(to) <= tracer.depth(chain[chain.size - 1])
+  )
+  decreases chain.size
+
+  if chain.size > 1 {
+    no_hop_is_repeated(state, tracer, chain[..chain.size - 1], from, to)
+  }
+}
+
+// Every depth up to the editor's has an account, so the search can't deepen them forever.
+proof fn depth_is_limited(state: Federation, tracer: Tracer, editor: AccountId) {
+  require tracer.is_within(state), tracer.knows_depths(state), tracer.is_balanced(state, editor)
+  require editor < state.accounts.size, state.accounts[editor].is_recognized()
+  claim tracer.depth(editor) < state.accounts.size
+
+  depths_need_accounts(state, tracer, editor, tracer.depth(editor) + 1)
+}
+
+proof fn depths_need_accounts(state: Federation, tracer: Tracer, editor: AccountId, limit: Int) {
+  require tracer.is_within(state), tracer.knows_depths(state), tracer.is_balanced(state, editor)
+  require editor < state.accounts.size, state.accounts[editor].is_recognized()
+  require 0 <= limit <= tracer.depth(editor) + 1
+  claim guarantees.everyone(state).count(id => tracer.depth(id) < limit) >= limit
+  decreases limit
+
+  if limit > 0 {
+    depths_need_accounts(state, tracer, editor, limit - 1)
+    no_depth_is_skipped(state, tracer, editor, limit - 1)
+  }
+}
+
+// Otherwise the accounts beyond that depth would be a group that gains units, though none come in.
+proof fn no_depth_is_skipped(state: Federation, tracer: Tracer, editor: AccountId, depth: Int) {
+  require tracer.is_within(state), tracer.knows_depths(state), tracer.is_balanced(state, editor)
+  require editor < state.accounts.size, state.accounts[editor].is_recognized()
+  require 0 <= depth <= tracer.depth(editor)
+  claim any id in guarantees.everyone(state) { tracer.depth(id) == depth }
+
   spec ids = guarantees.everyone(state)
-  if every id in 0..state.accounts.size {
-    not is_reached(editor, next, id) or tracer.is_searched(state, editor, next, id)
-  } {
+  if every id in ids { tracer.depth(id) != depth } {
+    prove ids[editor] == editor and tracer.depth(editor) > depth
     sums.closed_group_gains_nothing(
       ids,
-      id => is_reached(editor, next, id),
+      id => tracer.depth(id) > depth,
       (from, to) => tracer.left(state, from, to),
       id => tracer.arriving(state, id),
     )
@@ -221,7 +262,7 @@ proof fn search_cannot_run_dry(
       ids,
       editor,
       _ => 0,
-      id => if is_reached(editor, next, id) { tracer.arriving(state, id) } else { 0 },
+      id => if tracer.depth(id) > depth { tracer.arriving(state, id) } else { 0 },
     )
   }
 }
