@@ -123,3 +123,25 @@ pub fn most_recognizable(roster: Roster) -> Int {
   network = graph.Network.from_edges(sink + 1, edges) else panic("the edges are in range")
   network.max_flow(source, sink, capacities).total
 }
+
+// Has hundreds of accounts, all within a few endorsements of a founder or out of reach altogether.
+// It may be a star, a tree or a web, and the founders have from one unit to plenty to spare.
+pub fn wide_roster(seed: Int) -> Roster {
+  var rng = random.stream(seed, 5), made = Roster.new()
+  (count, founders) = (rng.between(300, 400), rng.between(1, 3))
+  (endorsers, fan_out) = (rng.between(1, 4), [4, 20, count][rng.below(3)])
+  for number in 0..count {
+    id = made.add("u{number}", "c{rng.below(6)}")
+    if id < founders { continue }
+    if rng.below(100) > 0 { made.endorse((id - founders) / fan_out, id, count) }
+  }
+
+  for _ in 0..(endorsers - 1) * count {
+    (from, to) = (rng.below(count), rng.below(count))
+    if from != to { made.endorse(from, to, [1, 2, count][rng.below(3)]) }
+  }
+
+  made.make_founder(0, count - founders + [1, 2, 1 << 40][rng.below(3)])
+  for id in 1..founders { made.make_founder(id, rng.between(1, count)) }
+  made
+}

@@ -1,5 +1,7 @@
 import graph
-import ./helpers { Shape, most_recognizable, random_faults, random_history, random_roster, settle }
+import ./helpers {
+  Shape, most_recognizable, random_faults, random_history, random_roster, settle, wide_roster,
+}
 import ./roster { AccountId, Change }
 import ./roster_file
 
@@ -413,4 +415,23 @@ test "a lowering keeps every rule, and isn't refused if the protected editors fi
     expect state.accounts.all(holder => 0 <= holder.ledger.held <= max(holder.ledger.supply, 1))
     expect run.totals.restarts == before.totals.restarts + faults.restarts
   }
+}
+
+// Fails as soon as a run or a step has made more transfers than it's allowed.
+fn count_transfer(edit allowed: Int, event: Event) {
+  if event is :posted(_, _, :push(_) | :give_back(_) | :refuse(_)) { allowed -= 1 }
+  expect allowed >= 0
+}
+
+test "spare units take only a few transfers for each account and endorsement" (seed: Int) {
+  set_time_limit(120s)
+  given = wide_roster(seed)
+  allowed = 40 * given.members.sum(member => 1 + member.endorses.size)
+  var run = Simulation.new(given, random_faults(seed)), in_run = allowed, in_step = allowed
+  run.run((_, event) => count_transfer(edit in_run, event))
+  expect recognized_count(run.state()) == most_recognizable(given)
+
+  next = random_history(given, seed)[3]
+  run.follow("next", next, (_, event) => count_transfer(edit in_step, event))
+  expect recognized_count(run.state()) == most_recognizable(next)
 }
