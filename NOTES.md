@@ -7,8 +7,6 @@
 - Must a lowering be accepted if it works only for one particular choice of other editors to pass
   units on? Here timing decides that competition, so it may be refused. Finding such a choice is a
   set-cover search, and rule 8 keeps the simulation from making it for the nodes.
-- Does "how many units there are", in rule 8, include whether a step removes units that are in use?
-  Here it does. The nodes aren't told whose they are.
 
 ## Rules that must always hold
 1. Trust units are never created or lost in a transfer, whatever the network drops, repeats or
@@ -27,8 +25,8 @@
 7. When a run ends or a step settles, every unit is either used by a recognized editor or back with
    a founder. Rules 3, 4 and 6 then hold for the endorsements that stand.
 8. A node reads and acts for only its own community's accounts, and learns only the changes that name
-   them. The simulation may tell it when all have settled, and how many accounts and units there are,
-   but not whom to recognize.
+   them. The simulation may tell it facts about the whole network that name no account, such as when
+   all have settled, but not whom to recognize.
 9. Editors who were recognized before a step come first. At least as many keep recognition as could
    by chains through only founders and each other, using the step's new endorsements too.
 10. With the same options, adding steps at the end never alters what is reported for the start or for
@@ -52,7 +50,9 @@
 - Founders can be endorsed, and pass on each other's units, but none ends with more than it supplied.
 - Beyond its own accounts and their neighbors, a node knows only two numbers that are fixed for each
   step: how many accounts there are, and the height at which a founder takes its units back. It also
-  knows whether the step lowers some supply below what that founder's endorsements carry.
+  knows whether the step lowers some supply below what that founder's endorsements carry, but not
+  whose. From time to time it's told that nobody is in need, or of a height that no account has. All
+  nodes hear that together, while none is down. The trace shows it, but it isn't counted as a message.
 - In a step, an editor may lose recognition and regain it, and only the trace shows that. Any step,
   even an empty one, may change the chain that's printed for an editor who stays recognized.
 - A crash keeps a node's books, recalls and heights. It wipes its timers and what it heard of its

@@ -13,7 +13,7 @@ Build it with `stet build`, which writes tmp/main.
 
     $ tmp/main run examples/careless.txt
     Recognized 7 of 11 editors
-      chloe@fr: ada@en -> chloe@fr
+      chloe@fr: bruno@de -> chloe@fr
       dev@en: ada@en -> dev@en
       emil@de: bruno@de -> emil@de
       farah@ar: bruno@de -> emil@de -> farah@ar
@@ -30,7 +30,7 @@ Build it with `stet build`, which writes tmp/main.
       hana@ja
 
     Units: 10 supplied, 7 used, 3 left with founders
-    Network: 5 nodes, 312 rounds, 167 messages, 32 lost, 7 duplicated, 3 restarts
+    Network: 5 nodes, 120 rounds, 93 messages, 20 lost, 3 duplicated, 3 restarts
 
 Each chain is the route of one unit. A bottleneck is a group of editors who compete for too few
 units, with the full endorsements and spent founders that its units come from. Where several limits

@@ -6,6 +6,9 @@
 // units on rises until it can, which may send them back to be routed another way. No account stands
 // more than one step above a neighbor that it has room to send to. So when a founder has risen
 // higher than any route is long, nobody in need is within its reach, and it takes its units back.
+//
+// Getting there a step at a time is slow. But no route can cross a height that no account has, so
+// when the simulation announces one, all who are above it go straight to the ceiling.
 part recall
 
 import ./ledger { Ledger, Link }
@@ -172,6 +175,21 @@ pub fn Account.revise(edit self, owner: Member, account_count: Size, ceiling: Si
 }
 
 pub fn Account.is_recognized(self) -> Bool { @ledger.supply == 0 and @ledger.held > 0 }
+
+// True of an editor who would take a unit, and of an overdrawn founder.
+pub fn Account.is_in_need(self) -> Bool { @ledger.held < @own_use() and not @is_waiting }
+
+// True if it has yet to reach the ceiling, though no route leads from its height to anyone in need.
+pub fn Account.is_stranded_by(self, cutoff: Size) -> Bool { cutoff <= @height < @ceiling }
+
+// Every account has to hear this together, but statements may be in flight.
+pub fn Account.hear_cutoff(edit self, cutoff: Size) {
+  proved require @stage is not :recalling, cutoff > 0 or not @is_in_need()
+  claim identical(self, Account { ..old self, height: @height })
+  claim @height == if (old self).is_stranded_by(cutoff) { @ceiling } else { old @height }
+
+  if @is_stranded_by(cutoff) { @height = @ceiling }
+}
 
 // How many units the neighbor has said that it received.
 pub spec fn Account.confirmed(self, peer: AccountId) -> Size { @heard(peer).received }

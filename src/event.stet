@@ -9,6 +9,7 @@ pub type Event =
   | recognized(editor: AccountId)
   | unrecognized(editor: AccountId)
   | written_off(from: AccountId, to: AccountId, units: Size)
+  | cutoff(height: Size)
   | crashed(community: Text)
   | restarted(community: Text)
   | step_begins(name: Text)
@@ -21,6 +22,11 @@ pub fn Totals.add(edit self, event: Event) {
     :lost(_, _) => @lost += 1
     :duplicated(_, _) => @duplicated += 1
     :restarted(_) => @restarts += 1
-    :recognized(_) | :unrecognized(_) | :written_off(_, _, _) | :crashed(_) | :step_begins(_) => {}
+    :recognized(_)
+      | :unrecognized(_)
+      | :written_off(_, _, _)
+      | :cutoff(_)
+      | :crashed(_)
+      | :step_begins(_) => {}
   }
 }

@@ -9,6 +9,7 @@ import ./roster { AccountId, Roster }
 pub type Federation {
   pub readonly roster: Roster,
   pub readonly accounts: List<Account>,
+  pub readonly ceiling: Size,
   pub readonly in_flight: List<Statement> = [],
   pub readonly stage: Stage = :open,
   // For each account, during a recall.
@@ -16,7 +17,7 @@ pub type Federation {
 }
   claim @accounts.size == @roster.members.size
   claim every id in 0..@accounts.size { has_terms_of(@roster, id, @accounts[id]) }
-  claim every holder in @accounts { holder.stage == @stage }
+  claim every holder in @accounts { holder.stage == @stage and holder.ceiling == @ceiling }
 
   // Nobody has taken in units that weren't sent.
   claim every from in 0..@accounts.size {
@@ -101,7 +102,7 @@ pub fn Federation.new(take roster: Roster) -> Federation {
     accounts.push(Account.new(roster, id, ceiling))
   }
 
-  Federation { roster, accounts }
+  Federation { roster, accounts, ceiling }
 }
 
 // True if a later roster lowers a supply to less than that founder's endorsements carry. No other
@@ -226,7 +227,7 @@ pub fn Federation.revise(edit self, take roster: Roster, stage: Stage) {
     holder.revise(roster.members[id], roster.members.size, ceiling, stage)
   }
 
-  self = Federation { roster, accounts, stage }
+  self = Federation { roster, accounts, ceiling, stage }
 }
 
 spec fn is_blank(holder: Account, id: Int) -> Bool {
@@ -307,6 +308,41 @@ pub spec fn Federation.is_at_rest(self) -> Bool {
 pub proof fn Federation.quiet_is_at_rest(self) {
   require @is_quiet(), @stage is not :recalling
   claim @is_at_rest()
+}
+
+// True if no route leads to anyone in need from this height or above. Those in need are at height
+// 0, and a route goes down by at most a step at a time, so it can't pass a height that no account
+// has.
+pub spec fn Federation.is_cutoff(self, height: Size) -> Bool {
+  @stage is not :recalling and every holder in @accounts {
+    if height == 0 { not holder.is_in_need() } else { holder.height != height }
+  }
+}
+
+// The lowest such height, if the accounts have anything to learn from it.
+pub fn Federation.find_cutoff(self) -> Size? {
+  claim if result is some(height) { @is_cutoff(height) }
+
+  if @stage is :recalling { return none }
+  cutoff = if @accounts.any(holder => holder.is_in_need()) { @lowest_empty_height() } else { 0 }
+  if @accounts.any(holder => holder.is_stranded_by(cutoff)) { cutoff } else { none }
+}
+
+fn Federation.lowest_empty_height(self) -> Size {
+  claim every holder in @accounts { holder.height != result }
+
+  heights = Set.of(@accounts.map(holder => holder.height))
+  var height: Size = 0
+  while heights.has(height) { height += 1 }
+  height
+}
+
+// Tells every account the height, and nothing else.
+pub fn Federation.announce_cutoff(edit self, height: Size) {
+  proved require @is_cutoff(height)
+  claim @follows(old self)
+
+  for edit holder in @accounts { holder.hear_cutoff(height) }
 }
 
 // Starts or restarts an account.

@@ -26,6 +26,29 @@ test "units whose statement was lost arrive with the next one, and only once" {
   }
 }
 
+test "an empty height sends only those above it to the ceiling, though a unit is in transit" {
+  var federation = Federation.new(roster_file.parse("""
+    founder ada@en 2
+    endorse ada@en bob@de 2
+    founder cyd@fr 1
+    endorse cyd@fr dov@fr 1
+    """))
+  for founder in [0, 2] { _ = federation.start(founder) }
+  expect federation.find_cutoff() is none
+
+  // Bob rises to return a unit, and Ada rises above him to offer it again.
+  for at, (from, to) in [(0, 1), (1, 0), (0, 1)] {
+    federation.post(from, to, :repeat)
+    _ = federation.deliver(at)
+  }
+
+  expect federation.accounts.map(holder => holder.height) == [3, 4, 1, 0]
+  expect federation.find_cutoff() == 2
+  federation.announce_cutoff(2)
+  expect federation.accounts.map(holder => holder.height) == [4, 4, 1, 0]
+  expect federation.find_cutoff() is none and federation.in_transit(2, 3) == 1
+}
+
 type Corner = Int where 0 <= it <= 2
 type Step = start(Corner) | post(Corner, Corner) | deliver(u8) | discard(u8)
 

@@ -12,7 +12,7 @@ fn with_tool(scene: fn()) {
 test "a careless endorsement admits no more than its capacity" with scenarios {
   expected = """
     Recognized 7 of 11 editors
-      chloe@fr: ada@en -> chloe@fr
+      chloe@fr: bruno@de -> chloe@fr
       dev@en: ada@en -> dev@en
       emil@de: bruno@de -> emil@de
       farah@ar: bruno@de -> emil@de -> farah@ar
@@ -29,7 +29,7 @@ test "a careless endorsement admits no more than its capacity" with scenarios {
       hana@ja
 
     Units: 10 supplied, 7 used, 3 left with founders
-    Network: 5 nodes, 312 rounds, 167 messages, 32 lost, 7 duplicated, 3 restarts
+    Network: 5 nodes, 120 rounds, 93 messages, 20 lost, 3 duplicated, 3 restarts
 
     """
   with_tool(() => {
@@ -483,6 +483,44 @@ test "a supply can be lowered beside a raise, and raised again" with scenarios {
     == CommandResult { stdout: expected }
 }
 
+test "a spare unit frees a unit two founders away before it goes home" with scenarios {
+  roster = """
+    founder ada@en 1
+    founder bruno@de 1
+    founder cora@fr 9
+    endorse ada@en dev@ja 1
+    endorse bruno@de emil@ar 1
+    """
+  changes = """
+    step shift
+    endorse cora@fr emil@ar 1
+    endorse bruno@de dev@ja 1
+    endorse ada@en hana@ja 1
+    endorse hana@ja sock1@de 1
+    """
+  expected = """
+    Start: 2 of 2 recognized
+    Step shift: 3 of 4 recognized
+      gained: hana@ja
+
+    Recognized 3 of 4 editors
+      dev@ja: bruno@de -> dev@ja
+      emil@ar: cora@fr -> emil@ar
+      hana@ja: ada@en -> hana@ja
+
+    Bottleneck: 1 unit for 2 editors
+      full endorsement: ada@en -> hana@ja, capacity 1
+      recognized: hana@ja
+      excluded: sock1@de
+
+    Units: 11 supplied, 3 used, 8 left with founders
+
+    """
+  options = "--seed {each(1..=10)} --loss 60 --duplicates 30 --delay 5 --restarts 20"
+  expect run_with_files("follow roster.txt changes.txt {options}", roster, changes)
+    == CommandResult { stdout: expected }
+}
+
 const pair = "founder ada@en 2\nendorse ada@en bob@de 1\n"
 
 fn refusal(exit_code: u8, message: Str) -> CommandResult {
@@ -562,6 +600,7 @@ test "a trace of a step comes first, and the Network line covers the whole histo
     round 1: ada@en pushes 1 to bob@de
     round 2: bob@de is recognized
     round 2: bob@de confirms to ada@en
+    round 3: the nodes are told that nobody is in need
     round 5: step end begins
     round 5: ada@en recalls 1 from bob@de
     round 6: bob@de loses recognition

@@ -41,6 +41,8 @@ test "each kind of event has its line in the trace" {
     :posted(0, 1, :recall(2)),
     :unrecognized(1),
     :written_off(1, 0, 4),
+    :cutoff(0),
+    :cutoff(3),
   ]
   expect events.map(event => trace_line(given, 7, event)).join("") == """
     round 7: ada@en pushes 3 to bob@de
@@ -57,6 +59,8 @@ test "each kind of event has its line in the trace" {
     round 7: ada@en recalls 2 from bob@de
     round 7: bob@de loses recognition
     round 7: a debt of 4 that went around a ring is written off: bob@de -> ada@en
+    round 7: the nodes are told that nobody is in need
+    round 7: the nodes are told that no account is at height 3
 
     """
 }

@@ -39,6 +39,7 @@ pub type Simulation {
   rng: random.Rng,
   crashes_left: Size,
   has_started: Bool = false,
+  next_survey: Int = 0,  // How many messages will have been posted when it next looks for a cutoff.
   down: List<Size> = [],  // The positions of the nodes that have crashed and not yet restarted.
 }
   // Each community has one node, which is given the statements for its accounts.
@@ -207,6 +208,7 @@ fn Simulation.begin_stage(edit self, roster: Roster, stage: Stage) {
 
   (@nodes, @hosts) = nodes_for(@gate.whole().roster)
   @has_started = false
+  @next_survey = 0
 }
 
 fn Simulation.is_finished(self) -> Bool { not @can_crash() and @is_quiet() }
@@ -220,6 +222,7 @@ fn Simulation.can_crash(self) -> Bool { @crashes_left > 0 and not @nodes.is_empt
 fn Simulation.run_round(edit self) -> List<Event> {
   var events = List<Event>()
   @round += 1
+  @maybe_announce_a_cutoff(edit events)
   if not @has_started {
     @has_started = true
     for edit node in @nodes { node.start(edit @gate, edit events) }
@@ -238,6 +241,16 @@ fn Simulation.run_round(edit self) -> List<Event> {
 
   for event in events { @totals.add(event) }
   events
+}
+
+// Looking for one visits every account, so it's done only once for that many messages. It also
+// waits until no node is down, since all have to hear of it together.
+fn Simulation.maybe_announce_a_cutoff(edit self, edit events: List<Event>) {
+  if @totals.posted < @next_survey or not @down.is_empty() { return }
+  @next_survey = @totals.posted + @hosts.size
+  height = @state().find_cutoff() else return
+  @gate.whole().announce_cutoff(height)
+  events.push(:cutoff(height))
 }
 
 fn Simulation.maybe_crash_a_node(edit self, edit events: List<Event>) {

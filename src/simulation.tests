@@ -98,6 +98,7 @@ test "the events tell of each recognition once, and of every crash" (shape: Shap
         expect community != given.members[from].community or down.has(community)
       }
       :duplicated(from, to) => expect given.members[from].community != given.members[to].community
+      :cutoff(_) => expect down.is_empty()
       :step_begins(_) | :unrecognized(_) | :written_off(_, _, _) => panic("a run has no steps")
     }
   })
