@@ -555,6 +555,64 @@ test "a mistake in either file is named with its line, and nothing is printed" w
   expect run_with_files(command, roster, changes) == refusal(1, message)
 }
 
+test "a mistyped endorser is refused, and nothing is printed" with scenarios {
+  (roster, changes, line) = each(
+    (careless, "step s\nendorse Chloe@fr mallory@fr 1\n", 2),
+    (
+      pair,
+      """
+        step one
+        endorse bob@de dev@en 1
+        endorse carl@fr dev@en 1
+        endorse carl@fr emil@ja 1
+        step two
+        endorse bob@de carl@fr 2
+        """,
+      3,
+    ),
+  )
+  expect run_with_files("follow roster.txt changes.txt{each("", " --trace")}", roster, changes)
+    == refusal(
+      1,
+      "changes.txt: line {line}: the endorser is unknown, and an `editor` line introduces a new one",
+    )
+}
+
+test "a later line of the same step can introduce an endorser" with scenarios {
+  changes = """
+    step one
+    endorse carl@fr dev@en 1
+    endorse emil@ja farah@ar 1
+    endorse bob@de carl@fr 2
+    editor emil@ja
+    step two
+    endorse farah@ar gamal@ar 1
+    """
+  expected = """
+    Start: 1 of 1 recognized
+    Step one: 3 of 5 recognized
+      gained: carl@fr
+      gained: dev@en
+    Step two: 3 of 6 recognized
+
+    Recognized 3 of 6 editors
+      bob@de: ada@en -> bob@de
+      carl@fr: ada@en -> bob@de -> carl@fr
+      dev@en: ada@en -> bob@de -> carl@fr -> dev@en
+
+    Excluded, with no chain of endorsements from a founder
+      emil@ja
+      farah@ar
+      gamal@ar
+
+    Units: 5 supplied, 3 used, 2 left with founders
+
+    """
+  roster = "founder ada@en 5\nendorse ada@en bob@de 4\n"
+  expect run_with_files("follow roster.txt changes.txt", roster, changes)
+    == CommandResult { stdout: expected }
+}
+
 test "a lowering that would unseat an editor is refused, and nothing is printed" with scenarios {
   roster = """
     founder ada@en 5
