@@ -245,3 +245,31 @@ test "many huge raises in one step are refused at the first" {
     problem: :too_much_supply,
   }
 }
+
+// Says that one of five accounts endorses another, or that it's an editor if the two are the same.
+data Mention { from: Int, to: Int }
+
+fn Mention.line(self) -> Text {
+  if @from == @to { "editor u{@from}@x\n" } else { "endorse u{@from}@x u{@to}@x 1\n" }
+}
+
+test "an endorser is known from earlier, or by any line of its step, in any order" (seed: Int) {
+  var rng = random.new(seed), text = "", known = Set.of([0]), refused_lines = List<Int>()
+  for _ in 0..3 {
+    text += "step next\n"
+    var mentions = List<Mention>()
+    for _ in 0..rng.below(7) {
+      mentions.push_unique(Mention { from: rng.below(5), to: rng.below(5) })
+    }
+
+    known.extend(mentions.map(mention => mention.to))
+    for mention in mentions {
+      text += mention.line()
+      if not known.has(mention.from) { refused_lines.push(text.count("\n")) }
+    }
+  }
+
+  var refusal: BadLine? = none
+  _ = parse_changes(parse("editor u0@x"), text) catch bad { refusal = bad }
+  expect refusal.map(bad => bad.number) == refused_lines.first()
+}
