@@ -31,6 +31,7 @@
    by chains through only founders and each other, using the step's new endorsements too.
 10. With the same options, adding steps at the end never alters what is reported for the start or for
     earlier steps. The start is settled exactly as `run` settles it.
+11. Whether a step's endorser is known doesn't depend on the order of the step's lines.
 
 ## Other rules
 - A founder uses no unit, and isn't counted among the editors.
@@ -40,6 +41,8 @@
 - A file is refused if an account endorses itself, or if a founder or an endorsement is given twice.
 - A supply or a capacity is from 1 to 2^56, and the supplies add up to no more than that, once a whole
   step has taken effect.
+- An unknown endorser and too much supply are found at the end of their step, and the earliest such
+  line is named. So another kind of mistake later in that step is named first.
 - Units that only went around a ring of endorsements count as carried.
 - A founder's supply may be lowered past its spare units. Other founders then take over its editors
   where they can, and editors whom rule 5 doesn't protect in that step give way. That includes those

@@ -60,7 +60,9 @@ their books through each step in a second file. One of the two files may be `-`.
     founder ada@en 8            # raises or lowers a founder's supply to 8
     editor hana@ja              # mentions an account
 
-A step may be empty, and can change each endorsement or founder only once.
+A step may be empty, and can change each endorsement or founder only once. So that a typo doesn't
+pass for a new account, an `endorse` line is refused unless its endorser is mentioned in the roster or
+an earlier step, or is endorsed or named in an `editor` line anywhere in the same step.
 
     $ tmp/main follow examples/careless.txt examples/changes.txt
     Start: 7 of 11 recognized
@@ -107,6 +109,8 @@ difference, as with `founder ada@en 2` above, the line is refused like any other
 - Timing decides any other competition between editors, so the seed can change who is recognized,
   though not how many. If the supply is short, a fake near a founder can beat a more distant honest
   editor.
+- A mistyped endorsed account can't be told from a newcomer. `endorse chloe@fr Mallory@fr 1` makes a
+  new account, and leaves the endorsement of mallory@fr as it was.
 - Names that merely resemble each other, such as ada@en with a Latin or a Cyrillic a, are separate
   accounts.
 - Large rosters are slow, as the timings below show.

@@ -7,6 +7,8 @@ type ChangeReader {
   // What the latest step has changed.
   endorsements: Set<(AccountId, AccountId)> = Set(),
   founders: Set<AccountId> = Set(),
+  // New accounts that it has named only as endorsers so far, each with the first such line.
+  unknown_endorsers: Map<AccountId, Int> = Map(),
   // A raise may pass the limit on all supplies, if a later line of its step makes up for that.
   total_supply: i128,
   oversupplied_since: Int? = none,  // The line of that raise.
@@ -27,10 +29,13 @@ pub fn parse_changes(roster: Roster, contents: [u8]) -> List<Step> {
 fn ChangeReader.read_line(edit self, number: Int, words: [Str]) {
   match words {
     ["step", name] => @begin_step(name)
-    ["editor", address] => _ = @account(address)
+    ["editor", address] => @introduce(@account(address))
     ["founder", address, units] => @read_supply(number, address, parse_units(units))
     ["endorse", endorser, endorsed, units] => {
+      known_count = @standing.roster.members.size
       (from, to) = @endorsement(endorser, endorsed)
+      if from >= known_count { @unknown_endorsers[from] = number }
+      @introduce(to)
       @record(:endorse(from, to, parse_units(units)))
     }
     ["withdraw", endorser, endorsed] => {
@@ -50,9 +55,18 @@ fn ChangeReader.begin_step(edit self, name: Str) {
   @founders = Set()
 }
 
+// Refuses the first of the lines that a later one in their step could have put right.
 fn ChangeReader.end_step(self) {
-  if @oversupplied_since is some(number) { fail BadLine { number, problem: :too_much_supply } }
+  var mistakes =
+    @unknown_endorsers.map((_, number) => BadLine { number, problem: :unknown_endorser })
+  if @oversupplied_since is some(number) {
+    mistakes.push(BadLine { number, problem: :too_much_supply })
+  }
+
+  if mistakes.min_by(mistake => mistake.number) is some(first) { fail first }
 }
+
+fn ChangeReader.introduce(edit self, id: AccountId) { _ = @unknown_endorsers.swap_remove(id) }
 
 fn ChangeReader.read_supply(edit self, line_number: Int, address: Str, supply: Size) {
   founder = @account(address)

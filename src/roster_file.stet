@@ -19,6 +19,7 @@ pub table Problem      | message: Str {
   unknown_change       | "expected `step NAME`, `endorse FROM TO UNITS`, `withdraw FROM TO`, `founder ACCOUNT UNITS` or `editor ACCOUNT`"
   bad_step_name        | "a step's name is one word, in printable characters"
   no_step              | "a change needs a `step` line before it"
+  unknown_endorser     | "the endorser is unknown, and an `editor` line introduces a new one"
   not_standing         | "there's no such endorsement to withdraw"
   changed_twice        | "this step already changes that endorsement or founder"
   not_a_founder        | "a `founder` line has to name an existing founder"

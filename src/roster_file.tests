@@ -128,6 +128,7 @@ test "reads steps, with accounts joining at their first mention" {
     endorse c@y d@y 3  # two newcomers\rwithdraw a@x björn@x
     founder a@x 3
     editor björn@x
+    editor c@y
     step quiet
     step quiet
     editor e@z
@@ -271,5 +272,16 @@ test "an endorser is known from earlier, or by any line of its step, in any orde
 
   var refusal: BadLine? = none
   _ = parse_changes(parse("editor u0@x"), text) catch bad { refusal = bad }
-  expect refusal.map(bad => bad.number) == refused_lines.first()
+  expect refusal
+    == refused_lines.first().map(number => BadLine { number, problem: :unknown_endorser })
+}
+
+test "of an unknown endorser and too much supply, the earlier line is named" {
+  given = parse("founder a@x 1\nfounder b@x 1")
+  (endorse, raise) = ("endorse c@x a@x 1", "founder a@x {1 << 56}")
+  (lines, problem) = each(
+    ("{endorse}\n{raise}", Problem.unknown_endorser),
+    ("{raise}\n{endorse}", Problem.too_much_supply),
+  )
+  expect parse_changes(given, "step one\n{lines}") fails BadLine { number: 2, problem }
 }
