@@ -638,6 +638,35 @@ test "a lowering that would unseat an editor is refused, and nothing is printed"
     )
 }
 
+fn unmet_lowerings(lines: [Int]) -> CommandResult {
+  message = "the nodes couldn't free that many units without unseating an editor"
+  stderr = lines.map(line => "vouch: changes.txt: line {line}: {message}\n").join("")
+  CommandResult { exit_code: 1, stderr }
+}
+
+test "a lowering that could never be met is named beside one that it got in the way of"
+    with scenarios {
+  roster = """
+    founder ada@en 2
+    founder bruno@de 3
+    founder heir@fr 1
+    endorse ada@en a1@en 1
+    endorse ada@en a2@en 1
+    endorse bruno@de b1@de 1
+    endorse bruno@de b2@de 1
+    endorse bruno@de b3@de 1
+    """
+  changes = """
+    step s
+    founder ada@en 1
+    founder bruno@de 1
+    endorse heir@fr b1@de 1
+    endorse heir@fr a1@en 1
+    """
+  expect run_with_files("follow roster.txt changes.txt{each("", " --trace")}", roster, changes)
+    == unmet_lowerings([2, 3])
+}
+
 test "either file may be standard input, but not both" with scenarios {
   with_tool(() => {
     write_file("empty.txt", "")
