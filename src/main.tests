@@ -1,4 +1,5 @@
 // These run the real command on a simulated machine.
+import random
 import server/scenarios { CommandResult, run_command, write_file }
 import ./helpers { Shape, most_recognizable, random_history, random_roster }
 import ./roster { Roster }
@@ -665,6 +666,38 @@ test "a lowering that could never be met is named beside one that it got in the 
     """
   expect run_with_files("follow roster.txt changes.txt{each("", " --trace")}", roster, changes)
     == unmet_lowerings([2, 3])
+}
+
+data Lowering { founder: Text, supply: Int, needed: Int }
+
+test "a refusal names just the unmet lowerings, in the file's order" (seed: Int) with scenarios {
+  var rng = random.new(seed), roster = "", lowerings = List<Lowering>()
+  for number in 0..rng.between(2, 6) {
+    (founder, editors, taken_over) = ("f{number}@c{rng.below(3)}", rng.between(1, 5), rng.below(2))
+    roster += "founder {founder} 5\n"
+    for editor in 0..editors { roster += "endorse {founder} e{number}-{editor}@en 1\n" }
+
+    // An heir of its own can carry one of its editors.
+    if taken_over > 0 {
+      roster += "founder h{number}@de 1\nendorse h{number}@de e{number}-0@en 1\n"
+    }
+
+    lowerings.push(Lowering { founder, supply: rng.between(1, 4), needed: editors - taken_over })
+  }
+
+  rng.shuffle(edit lowerings)
+  var changes = "step cut\n", unmet = List<Int>()
+  for at, lowering in lowerings {
+    changes += "founder {lowering.founder} {lowering.supply}\n"
+    if lowering.supply < lowering.needed { unmet.push(at + 2) }
+  }
+
+  ended = run_with_files("follow roster.txt changes.txt --seed {seed}", roster, changes)
+  if unmet.is_empty() {
+    expect ended.exit_code == 0
+  } else {
+    expect ended == unmet_lowerings(unmet)
+  }
 }
 
 test "either file may be standard input, but not both" with scenarios {
