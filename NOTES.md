@@ -47,7 +47,6 @@
 - A founder's supply may be lowered past its spare units. Other founders then take over its editors
   where they can, and editors whom rule 5 doesn't protect in that step give way. That includes those
   behind a lowered endorsement whose units still fit it.
-- If the nodes can't carry out several of a step's lowerings together, the refusal names just one.
 - An account in a file of changes is also refused if it only looks like one in the roster.
 - Two steps may have the same name, and `endorse` may set the capacity that already stands.
 - Founders can be endorsed, and pass on each other's units, but none ends with more than it supplied.

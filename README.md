@@ -95,7 +95,9 @@ out of circulation:
 If the founder's own spare units aren't enough, other founders take over its editors. Lowering a
 supply never unseats anyone by itself. Only those editors can give way whom the same step puts at
 risk, by withdrawing or lowering an endorsement whose units led to them. If the nodes can't free the
-difference, as with `founder ada@en 2` above, the line is refused like any other mistake.
+difference, as with `founder ada@en 2` above, the line is refused like any other mistake. The
+refusal names every lowering of that step that was left unmet, a line for each, in the file's order.
+One that could never be met is always among them, but the others may work without it.
 
 ## Limits
 

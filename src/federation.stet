@@ -291,10 +291,11 @@ pub spec fn Federation.is_solvent(self) -> Bool {
   every holder in @accounts { holder.ledger.held >= 0 }
 }
 
-pub fn Federation.first_overdrawn(self) -> AccountId? {
-  claim (result is none) == @is_solvent()
+pub fn Federation.overdrawn(self) -> List<AccountId> {
+  claim every id, holder in @accounts { result.has(id) == (holder.ledger.held < 0) }
+  claim result.is_empty() == @is_solvent()
 
-  @accounts.find_where(holder => holder.ledger.is_overdrawn())
+  @roster.ids().filter(id => @accounts[id].ledger.is_overdrawn())
 }
 
 // True if nothing is being recalled, every unit has arrived, and nobody has one to pass on.

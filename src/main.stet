@@ -53,10 +53,13 @@ fn run(file: cli.FileOrDash, options: RunOptions) {
   })
 }
 
-type BadFile { name: Text, line: BadLine }
+type BadFile { name: Text, lines: List<BadLine> }
 
-fn bad_file(file: cli.FileOrDash, line: BadLine) -> BadFile {
-  BadFile { name: if file.path() is none { "standard input" } else { file.text() }, line }
+// The lines of a step's lowerings that the nodes couldn't carry out, in the file's order.
+type Unmet { numbers: List<Int> }
+
+fn bad_file(file: cli.FileOrDash, take lines: List<BadLine>) -> BadFile {
+  BadFile { name: if file.path() is none { "standard input" } else { file.text() }, lines }
 }
 
 fn follow(roster: cli.FileOrDash, changes: cli.FileOrDash, options: RunOptions) {
@@ -65,8 +68,10 @@ fn follow(roster: cli.FileOrDash, changes: cli.FileOrDash, options: RunOptions) 
   }
 
   (roster_text, changes_text) = (read(roster), read(changes))
-  given = roster_file.parse(roster_text) catch line { fail bad_file(roster, line) }
-  steps = roster_file.parse_changes(given, changes_text) catch line { fail bad_file(changes, line) }
+  given = roster_file.parse(roster_text) catch line { fail bad_file(roster, [line]) }
+  steps = roster_file.parse_changes(given, changes_text) catch line {
+    fail bad_file(changes, [line])
+  }
 
   last_lowering = steps.find_last_where(step => not step.lowerings.is_empty())
   {
@@ -77,8 +82,8 @@ fn follow(roster: cli.FileOrDash, changes: cli.FileOrDash, options: RunOptions) 
     }
 
     io.with_stdout(print => play(given, steps, options, print))
-  } catch BadLine(line) {
-    fail bad_file(changes, line)
+  } catch Unmet { numbers } {
+    fail bad_file(changes, numbers.map(number => BadLine { number, problem: :supply_in_use }))
   }
 }
 
@@ -94,9 +99,12 @@ fn play(given: Roster, steps: [Step], options: RunOptions, print: fn([u8]) fails
     for change in step.changes { standing.apply(change) }
     network.follow(step.name, standing, (round, event) => {
       if options.trace { print(report.trace_line(standing, round, event)) }
-    }) catch Overdrawn { founder } {
-      number = step.lowerings.get(founder) else panic("only a lowering overdraws a founder")
-      fail BadLine { number, problem: :supply_in_use }
+    }) catch Overdrawn { founders } {
+      numbers = founders.map(founder => {
+        step.lowerings.get(founder) else panic("only a lowering overdraws a founder")
+      })
+
+      fail Unmet { numbers: numbers.sorted() }
     }
 
     summary += report.step(step.name, earlier, network.state())
@@ -112,7 +120,13 @@ fn main() -> u8 {
   perform(command) catch e {
     return match e {
       BadLine(bad) => io.report(1, "vouch: {system.unquoted_line(bad.text())}")
-      BadFile(bad) => io.report(1, "vouch: {system.unquoted_line("{bad.name}: {bad.line.text()}")}")
+      BadFile(bad) => {
+        for line in bad.lines {
+          Log.line("vouch: {system.unquoted_line("{bad.name}: {line.text()}")}")
+        }
+
+        1
+      }
       cli.Error(usage) => cli.report(usage)
       io.Error(reason) => io.report(2, "vouch: {reason}")
     }

@@ -22,8 +22,8 @@ pub data Faults {
   restarts: Size = 0,
 }
 
-// A step lowered this founder's supply, and the nodes couldn't free the difference.
-pub data Overdrawn { founder: AccountId }
+// A step lowered these founders' supplies, and the nodes couldn't free the difference.
+pub data Overdrawn { founders: List<AccountId> }
 
 const mean_rounds_between_crashes = 5
 const mean_rounds_down = 10
@@ -167,7 +167,8 @@ pub fn Simulation.follow<E>(edit self, name: Str, roster: Roster, watch: fn(Int,
 
   @begin_stage(roster, :open)
   @run_until_quiet(watch)
-  if @state().first_overdrawn() is some(founder) { fail Overdrawn { founder } }
+  founders = @state().overdrawn()
+  if not founders.is_empty() { fail Overdrawn { founders } }
   @run(watch)
   proof chains.restoring_puts_them_first(before, restored, @state())
 }

@@ -307,7 +307,7 @@ test "a lowered supply comes out of the spare units, and can't take one that's i
   expect run.state().accounts.map(holder => holder.ledger.held) == [0, 1, 1]
   expect run.follow("cut", with_supply(given, 0, 1), (_, event) => {
     expect event is not :unrecognized(_)
-  }) fails Overdrawn { founder: 0 }
+  }) fails Overdrawn { founders: [0] }
 }
 
 test "another founder takes over an editor, who is recognized throughout" {
@@ -399,10 +399,11 @@ test "a lowering keeps every rule, and isn't refused if the protected editors fi
     (earlier, at_risk) = (before.state().recognized(), downstream(before.state(), next))
     run.follow("next", next, (_, event) => {
       if event is :unrecognized(id) { expect at_risk.has(id) }
-    }) catch Overdrawn { founder } {
+    }) catch Overdrawn { founders } {
       protected = earlier.filter(id => not at_risk.has(id))
       expect most_recognizable(among(next, protected)) < protected.size
-      expect next.members[founder].supply < before.state().roster.members[founder].supply
+      expect founders.size > 0
+      expect founders.all(id => next.members[id].supply < before.state().roster.members[id].supply)
       run = before
       continue
     }
