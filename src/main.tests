@@ -556,6 +556,33 @@ test "a mistake in either file is named with its line, and nothing is printed" w
   expect run_with_files(command, roster, changes) == refusal(1, message)
 }
 
+test "an invisible character is refused in an account that has a twin, and only there"
+    with scenarios {
+  twin = "an account looks like an earlier one, but its invisible characters or accents are written differently"
+  roster = "founder ada@en 1\nendorse ada@en dev\u{fff9}@en 1\neditor dev@en\n"
+  expect run_with_files("run roster.txt", roster, "") == refusal(1, "line 3: {twin}")
+
+  (command, given) =
+    ("follow roster.txt changes.txt", "founder ada@en 5\nendorse ada@en bob@de 4\n")
+  expect run_with_files(command, given, "step s\nendorse ada@en bob\u{2800}@de 1\n")
+    == refusal(1, "changes.txt: line 2: {twin}")
+
+  expected = """
+    Start: 1 of 1 recognized
+    Step s: 2 of 2 recognized
+      gained: dev\u{2800}@en
+
+    Recognized 2 of 2 editors
+      bob@de: ada@en -> bob@de
+      dev\u{2800}@en: ada@en -> bob@de -> dev\u{2800}@en
+
+    Units: 5 supplied, 2 used, 3 left with founders
+
+    """
+  expect run_with_files(command, given, "step s\nendorse bob@de dev\u{2800}@en 1\n")
+    == CommandResult { stdout: expected }
+}
+
 test "a mistyped endorser is refused, and nothing is printed" with scenarios {
   (roster, changes, line) = each(
     (careless, "step s\nendorse Chloe@fr mallory@fr 1\n", 2),
