@@ -50,9 +50,10 @@ test "an account that only looks like an earlier one is refused" {
   ) fails BadLine { number: 3, problem: :look_alike }
 }
 
-// Every character that has this Unicode property.
-fn chars_with(property: Str) -> List<Char> {
-  ranges = unicode.property_ranges(property) else panic("no such property")
+// Every character that has this Unicode property, or is in this category.
+fn chars_with(name: Str) -> List<Char> {
+  ranges =
+    unicode.property_ranges(name) else unicode.category_ranges(name) else panic("no such name")
   var found = List<Char>()
   for ends in ranges.chunks(2) {
     for code in ends[0]..=ends[1] { found.push(Char.of(u32(code)) else panic("not a character")) }
@@ -76,7 +77,9 @@ test "an account keeps its spelling, and no other in the file may print the same
   address = each(addresses)
   letters = address.char_list()
   var twins: List<Text> = [unicode.nfd(address)]
-  for hidden in chars_with("Default_Ignorable_Code_Point").filter(c => not c.is_unsafe_to_print()) {
+  blanks = "\u{2800}\u{16fe4}\u{1d159}".char_list()
+  invisible = chars_with("Default_Ignorable_Code_Point") + chars_with("Cf") + blanks
+  for hidden in invisible.filter(c => not c.is_unsafe_to_print()) {
     at = Int(hidden) % (letters.size + 1)
     twins.push((letters[..at] + [hidden] + letters[at..]).map(c => "{c}").join(""))
   }
@@ -89,6 +92,11 @@ test "an account keeps its spelling, and no other in the file may print the same
     }
 
     expect parse("editor {twin}\neditor {address}") fails BadLine {
+      number: 2,
+      problem: :look_alike,
+    }
+
+    expect parse_changes(parse("editor {address}"), "step one\neditor {twin}") fails BadLine {
       number: 2,
       problem: :look_alike,
     }
