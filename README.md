@@ -115,6 +115,10 @@ One that could never be met is always among them, but the others may work withou
   new account, and leaves the endorsement of mallory@fr as it was.
 - Names that merely resemble each other, such as ada@en with a Latin or a Cyrillic a, are separate
   accounts.
+- A file is refused if two accounts differ only in invisible characters. Those are the ones that
+  Unicode 17 calls default ignorable, its format characters (category Cf), and the blanks U+2800,
+  U+16FE4 and U+1D159. Any other counts as visible, even if your font draws nothing for it. A name
+  may have an invisible character if it has no such twin, unless that's unsafe to print.
 - Large rosters are slow, as the timings below show.
 
 ## How it works

@@ -118,10 +118,17 @@ fn Reader.account(edit self, address: Str) -> AccountId {
 fn appearance(address: Str) -> Text {
   var visible = ""
   for c in address.chars {
-    if not unicode.is_default_ignorable(c) { visible.push_char(c) }
+    if not is_invisible(c) { visible.push_char(c) }
   }
 
   unicode.nfc(visible)
+}
+
+// The last three are the blank Braille pattern, the Khitan filler and the null notehead.
+fn is_invisible(c: Char) -> Bool {
+  unicode.is_default_ignorable(c)
+    or unicode.category(c) is :format
+    or c is '\u{2800}' | '\u{16fe4}' | '\u{1d159}'
 }
 
 fn is_name(text: Str) -> Bool {
