@@ -1,12 +1,7 @@
 # Notes
 
 ## Open questions about the spec
-- May a lowered supply unseat an editor? The ticket doesn't say, and rule 5 forbids it, so here it
-  may not. If the difference can't be freed without breaking that rule, the `founder` line is refused
-  as one that can't be carried out.
-- Must a lowering be accepted if it works only for one particular choice of other editors to pass
-  units on? Here timing decides that competition, so it may be refused. Finding such a choice is a
-  set-cover search, and rule 8 keeps the simulation from making it for the nodes.
+None.
 
 ## Rules that must always hold
 1. Trust units are never created or lost in a transfer, whatever the network drops, repeats or
@@ -46,7 +41,8 @@
 - Units that only went around a ring of endorsements count as carried.
 - A founder's supply may be lowered past its spare units. Other founders then take over its editors
   where they can, and editors whom rule 5 doesn't protect in that step give way. That includes those
-  behind a lowered endorsement whose units still fit it.
+  behind a lowered endorsement whose units still fit it. A lowering that would unseat anyone else
+  is refused.
 - An account in a file of changes is also refused if it only looks like one in the roster.
 - Two steps may have the same name, and `endorse` may set the capacity that already stands.
 - Founders can be endorsed, and pass on each other's units, but none ends with more than it supplied.

@@ -104,10 +104,15 @@ One that could never be met is always among them, but the others may work withou
 - An endorsement counts as carrying units even if they only went around a ring of endorsements. No
   printed chain shows those, so an editor can lose recognition though no printed chains link them
   to what was withdrawn.
-- A lowering is accepted whenever the editors who aren't at risk can all have chains through just
-  founders and each other. If they need chains through other editors, who compete for the same
-  units, timing decides, and it may be refused though another choice of editors would have worked.
-  On small random rosters, that was so of 7 in 2,771 refusals. The seed also affects who is at risk.
+- A lowering may change which editor at risk gives way, even in a group that no endorsement connects
+  to that founder. If the supply was in use, every editor at risk in that step gives up their unit, and
+  competes for one again.
+- A lowering that's possible may be refused on every seed. It's accepted whenever the editors who
+  aren't at risk can all have chains through just founders and each other. If they need chains through
+  other editors, who compete for the same units, the nodes don't try every choice of those editors.
+  The seed also affects who is at risk.
+- An earlier editor whose chain would need a newcomer may lose to another newcomer, on every seed.
+  Earlier editors come first only by chains through founders and each other.
 - Timing decides any other competition between editors, so the seed can change who is recognized,
   though not how many. If the supply is short, a fake near a founder can beat a more distant honest
   editor.
@@ -119,13 +124,17 @@ One that could never be met is always among them, but the others may work withou
   Unicode 17 calls default ignorable, its format characters (category Cf), and the blanks U+2800,
   U+16FE4 and U+1D159. Any other counts as visible, even if your font draws nothing for it. A name
   may have an invisible character if it has no such twin, unless that's unsafe to print.
-- Large rosters are slow, as the timings below show.
+- Rosters with very long routes are slow, as the timings below show.
 
 ## How it works
 
 The nodes run the push-relabel method for maximum flow. Every account has a height, and spare units
 run downhill. An account that's stuck with some rises until it can pass them on or return them.
 Messages carry running totals, so a repeat changes nothing and any later one makes up for a loss.
+
+No route can cross a height that no account has. So from time to time, the simulation looks for one
+and tells the nodes. Those above it then know that nobody in need is within their reach, and the
+founders among them take their units back. All of them do if they're told that nobody is in need.
 
 A step has up to four stages, and the simulation tells the nodes when all have settled each one.
 
@@ -152,29 +161,49 @@ The recall before it is then total: every editor at risk gives up their unit, un
 | roster, roster_file, change_file, invent | The endorsements, and the changes to them |
 | guarantees, routes, tracing, optimum, exposure, precedence, sums | Only proofs |
 
-Units that nobody can use are slow to come home, so the work can grow as accounts times endorsements,
-and further with many founders or communities. Fakes count as accounts, even if they're excluded.
+## Timings
 
-| Roster | Takes about |
+These are with the default faults. A spare unit visits the accounts that it can reach a few times
+before it goes home, so on most rosters it adds little.
+
+| Roster | `run` takes about |
 |-|-|
-| `invent --editors 1000 --fakes 1000` | 1.5 seconds |
-| `invent --editors 1000 --fakes 100000` | 50 seconds |
-| `invent --editors 6000 --fakes 6000` | 80 seconds |
-| One founder endorses 20,000 editors for 2 units each, and has a unit to spare | 150 seconds |
+| One founder endorses 20,000 editors for 2 units each, and has a unit to spare | 0.1 seconds |
+| 2,000 editors with seven endorsements each, and a unit to spare | 0.1 seconds |
+| The same with 20,000 editors | 1 second |
+| `invent --editors 6000 --fakes 6000` | 0.5 seconds |
+| `invent --editors 1000 --fakes 100000` | 0.5 seconds |
+| `invent --editors 50000 --fakes 50000` | 9 seconds |
+| 50,000 editors endorse one hub, which endorses 50,000 newcomers | 1 second |
+| 50,000 editors in 50 generations, with four endorsers each | 1 second |
+| The same over seven communities, with a unit to spare and an editor out of reach | 5 seconds |
 
-Each step of `follow` offers the spare units twice, so it takes two or three times as long as a run,
-even if it's empty. With `--trace`, the history up to the last lowering is run twice, so that a
-refusal prints nothing.
+Each step of `follow` offers the spare units again, so it can take as long as a run or two, even if
+it's empty. With `--trace`, the history up to the last lowering is run twice, so that a refusal prints
+nothing.
 
 | Roster | Steps | `follow` takes about |
 |-|-|-|
-| `invent --editors 150 --fakes 150` | 100 empty ones | 8 seconds |
-| `invent --editors 1000 --fakes 1000` | One that withdraws the careless endorsement | 6 seconds |
-| The same | 20 empty ones | 95 seconds |
-| `invent --editors 3000 --fakes 3000` | One that withdraws the careless endorsement | 70 seconds |
-| The same | One that lowers a supply from 3,000 to 300 | 60 seconds |
-| 100,000 fakes, all recognized by one endorsement | Two that lower it, and then withdraw it | 12 seconds |
-| The same | One that lowers it, and lowers the supply to 10 | 12 seconds |
+| One founder of 20,000 units endorses 20,000 editors | One withdrawal | 0.3 seconds |
+| `invent --editors 6000 --fakes 6000` | One that withdraws the careless endorsement | 1 second |
+| The same | One that lowers a supply from 6,000 to 600 | 1 second |
+| The same | 20 empty ones | 8 seconds |
+| 100,000 fakes, all recognized by one endorsement | Two that lower it, and then withdraw it | 13 seconds |
+| The same | One that lowers it, and lowers the supply to 10 | 11 seconds |
+
+Some shapes are still slow. The work can grow as the endorsements times the length of the longest
+route, so rosters with routes of hundreds of hops are slow with or without spare units. Such a group
+can also leave no low height empty, which keeps the spare units of other groups waiting. And the
+simulation visits every node at intervals, which shows when there are thousands.
+
+| Roster | `run` takes about |
+|-|-|
+| A line of 3,000 editors, who each also endorse two others nearby | 4 seconds |
+| A line of 5,000 founders, whose units are nearly all spare | 9 seconds |
+| A grid of 200 by 200 editors, who endorse their neighbors | 15 seconds |
+| The same, with a unit to spare and an editor out of reach | 25 seconds |
+| A line of 2,000 editors like the first, beside a founder with 20,000 and a unit to spare | 10 seconds |
+| One founder with a unit to spare, and 20,000 editors in as many communities | 4 seconds |
 
 ## What's proved
 
@@ -218,6 +247,8 @@ Where the proofs stop:
   report turns into text. That `follow` gives them the roster that your files describe is only tested.
 - They assume that all nodes begin each stage of a step together, with no message in flight. The
   simulation sees to that, so no late message from an earlier stage ever arrives.
+- They assume that all nodes hear of an empty height at the same moment, though messages may be in
+  flight. The simulation waits until no node is down to tell them.
 - At each stage, the simulation hands every account its own supply and endorsements. It isn't proved
   to hand over no more.
 - They assume that nodes follow the rules, that messages aren't forged or altered, and that what a
@@ -235,11 +266,17 @@ within its new capacity, writing off the debts around a ring changes nobody's ho
 has gained recognition.
 
 These are only tested, mostly with random faults on random rosters. Those are either tangles of up
-to 16 accounts, or lines of up to 48 with numbers up to 2^56. test/run.sh runs a few larger ones.
+to 16 accounts, or lines of up to 48 with numbers up to 2^56. The scripts in test/ run and time
+larger ones.
 
 - The nodes settle, without a panic.
+- Spare units take at most 40 transfers for each account and endorsement, in a run or a step, on stars,
+  trees and webs of up to 400 accounts.
+- Each chain is the shortest that the units left by the earlier chains allow.
 - The nodes refuse only a lowered supply, and never if the editors who aren't at risk can all have
   chains through just founders and each other.
+- A refusal names just the lowerings that were left unmet, in the file's order.
+- A step's endorser is known or not whatever the order of its lines.
 - Each exclusion is explained once, an editor is called unconnected just when no endorsements lead
   to them from a founder, and faults don't change the bottlenecks' groups.
 - The faults that are asked for happen, and the trace tells of each recognition, each loss of one and
