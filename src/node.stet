@@ -55,6 +55,10 @@ pub fn Node.start(edit self, edit gate: Gate, edit events: List<Event>) {
 
     notices = gate.start(@community, id)
     @post_all(edit gate, id, notices, edit events)
+    prove @tends(gate.whole().accounts[id])
+    prove every started in @accounts[..at] {
+      started == id or @tends(gate.whole().accounts[started])
+    }
   }
 }
 
