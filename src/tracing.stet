@@ -185,12 +185,7 @@ proof fn walk_is_a_chain(
     }
   }
 
-  prove every at, id in chain { id == walk[walk.size - 1 - at] }
-  prove every at in 1..chain.size { tracer.is_hop(state, chain[at - 1], chain[at]) }
   prove every at in 1..chain.size { guarantees.carried(state, chain[at - 1], chain[at]) > 0 }
-  prove every at, id in chain {
-    id == editor or (at + 1 < chain.size and guarantees.carried(state, id, chain[at + 1]) > 0)
-  }
 
   prove every from in 0..state.accounts.size {
     every to in 0..state.accounts.size {
@@ -251,7 +246,6 @@ proof fn no_depth_is_skipped(state: Federation, tracer: Tracer, editor: AccountI
 
   spec ids = guarantees.everyone(state)
   if every id in ids { tracer.depth(id) != depth } {
-    prove ids[editor] == editor and tracer.depth(editor) > depth
     sums.closed_group_gains_nothing(
       ids,
       id => tracer.depth(id) > depth,
