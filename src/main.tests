@@ -38,6 +38,43 @@ test "a careless endorsement admits no more than its capacity" with scenarios {
   })
 }
 
+test "one bottleneck can have both a spent founder and a full endorsement" with scenarios {
+  roster = """
+    founder ada@en 1
+    founder bruno@de 9
+    endorse ada@en carl@fr 9
+    endorse bruno@de ada@en 1
+    endorse carl@fr dev@en 9
+    endorse dev@en emil@ja 9
+    endorse bruno@de mallory@fr 1
+    endorse mallory@fr sock1@de 100
+    """
+  expected = """
+    Recognized 3 of 5 editors
+      carl@fr: ada@en -> carl@fr
+      dev@en: bruno@de -> ada@en -> carl@fr -> dev@en
+      mallory@fr: bruno@de -> mallory@fr
+
+    Bottleneck: 2 units for 3 editors
+      spent founder: ada@en, supply 1
+      full endorsement: bruno@de -> ada@en, capacity 1
+      recognized: carl@fr, dev@en
+      excluded: emil@ja
+
+    Bottleneck: 1 unit for 2 editors
+      full endorsement: bruno@de -> mallory@fr, capacity 1
+      recognized: mallory@fr
+      excluded: sock1@de
+
+    Units: 10 supplied, 3 used, 7 left with founders
+    Network: 4 nodes, 96 rounds, 25 messages, 8 lost, 1 duplicated, 3 restarts
+
+    """
+  with_tool(() => {
+    expect run_command("run -", input: roster) == CommandResult { stdout: expected }
+  })
+}
+
 test "a trace shows each step before the outcome" with scenarios {
   input = "founder ada@en 1\nendorse ada@en bob@de 5\nendorse bob@de cyd@de 5"
   expected = """
@@ -77,6 +114,22 @@ test "each kind of mistake has its message and exit code" with scenarios {
 test "an empty file recognizes nobody" with scenarios {
   with_tool(() => {
     expect run_command("run -", input: "").stdout.starts_with("Recognized 0 of 0 editors\n")
+  })
+}
+
+test "invented fakes endorse each other, behind one careless endorsement" with scenarios {
+  expected = """
+    founder founder1@en 2
+    editor fake1@de
+    editor fake2@fr
+    endorse founder1@en fake1@de 1
+    endorse fake1@de fake2@fr 2
+    endorse fake2@fr fake1@de 2
+
+    """
+  with_tool(() => {
+    expect run_command("invent --founders 1 --editors 0 --fakes 2 --careless 1")
+      == CommandResult { stdout: expected }
   })
 }
 
@@ -451,6 +504,94 @@ test "a withdrawal frees units for a lowering in the same step" with scenarios {
   ) == CommandResult { stdout: expected }
 }
 
+test "an heir takes over an editor from a founder whose supply is lowered" with scenarios {
+  roster = """
+    founder ada@en 2
+    founder heir@de 1
+    endorse ada@en bob@de 1
+    endorse ada@en carl@fr 1
+    """
+  changes = """
+    step handover
+    founder ada@en 1
+    endorse heir@de carl@fr 1
+    """
+  expected = """
+    Start: 2 of 2 recognized
+    Step handover: 2 of 2 recognized
+
+    Recognized 2 of 2 editors
+      bob@de: ada@en -> bob@de
+      carl@fr: heir@de -> carl@fr
+
+    Units: 2 supplied, 2 used, 0 left with founders
+
+    """
+  expect run_with_files(
+    "follow roster.txt changes.txt --seed 7 --loss 60 --duplicates 30 --delay 5 --restarts 20",
+    roster,
+    changes,
+  ) == CommandResult { stdout: expected }
+}
+
+test "an editor behind a lowered endorsement gives way, though its units still fit" with scenarios {
+  roster = """
+    founder ada@en 3
+    endorse ada@en bob@de 3
+    endorse bob@de carl@fr 3
+    endorse carl@fr dev@en 1
+    """
+  changes = """
+    step cut
+    endorse bob@de carl@fr 2
+    founder ada@en 2
+    """
+  expected = """
+    Start: 3 of 3 recognized
+    Step cut: 2 of 3 recognized
+      lost: dev@en (bottleneck)
+
+    Recognized 2 of 3 editors
+      bob@de: ada@en -> bob@de
+      carl@fr: ada@en -> bob@de -> carl@fr
+
+    Bottleneck: 2 units for 3 editors
+      spent founder: ada@en, supply 2
+      recognized: bob@de, carl@fr
+      excluded: dev@en
+
+    Units: 2 supplied, 2 used, 0 left with founders
+
+    """
+  expect run_with_files("follow roster.txt changes.txt", roster, changes)
+    == CommandResult { stdout: expected }
+}
+
+test "two founders can swap the largest supply, in files with any line endings" with scenarios {
+  roster = """
+    \u{feff}founder ada@en 72057594037927935\r
+    founder bruno@de 1\r
+    endorse\tbruno@de carl@fr 2  # met in person\r
+    endorse carl@fr dev@en 1\r
+
+    """
+  changes = "step swap\rfounder bruno@de 72057594037927935\rfounder ada@en 1\r"
+  expected = """
+    Start: 1 of 2 recognized
+    Step swap: 2 of 2 recognized
+      gained: dev@en
+
+    Recognized 2 of 2 editors
+      carl@fr: bruno@de -> carl@fr
+      dev@en: bruno@de -> carl@fr -> dev@en
+
+    Units: 72,057,594,037,927,936 supplied, 2 used, 72,057,594,037,927,934 left with founders
+
+    """
+  expect run_with_files("follow roster.txt changes.txt", roster, changes)
+    == CommandResult { stdout: expected }
+}
+
 test "a supply can be lowered beside a raise, and raised again" with scenarios {
   roster = """
     founder ada@en 5000
@@ -604,6 +745,19 @@ test "a mistyped endorser is refused, and nothing is printed" with scenarios {
       1,
       "changes.txt: line {line}: the endorser is unknown, and an `editor` line introduces a new one",
     )
+}
+
+test "another kind of mistake later in a step is named before an unknown endorser" with scenarios {
+  changes = "step one\nendorse Bob@de carl@fr 1\nwithdraw bob@de ada@en\n"
+  expect run_with_files("follow roster.txt changes.txt", pair, changes)
+    == refusal(1, "changes.txt: line 3: there's no such endorsement to withdraw")
+}
+
+test "a later step can't make up for too much supply" with scenarios {
+  roster = "founder ada@en 72057594037927935\nfounder bruno@de 1\n"
+  changes = "step one\neditor carl@fr\nfounder bruno@de 2\nstep two\nfounder ada@en 1\n"
+  expect run_with_files("follow roster.txt changes.txt", roster, changes)
+    == refusal(1, "changes.txt: line 3: the founders supply more than 2^56 units in all")
 }
 
 test "a later line of the same step can introduce an endorser" with scenarios {
