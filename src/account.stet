@@ -70,7 +70,8 @@ pub type Account {
   pub readonly ceiling: Size,
   pub readonly height: Size = 0,
   pub readonly stage: Stage = :open,
-  pub readonly is_waiting: Bool = false,  // True of the editors whom this stage leaves out.
+  pub readonly was_recognized: Bool = false,  // When the latest step began.
+  pub readonly is_waiting: Bool = false,      // True of the editors whom this stage leaves out.
   recalls: Recalls = Recalls {},
   memory: Memory = Memory {},
 }
@@ -135,15 +136,15 @@ pub fn Account.new(roster: Roster, id: AccountId, ceiling: Size) -> Account {
 // account has to do this together, while no statement is in flight.
 pub fn Account.revise(edit self, owner: Member, account_count: Size, ceiling: Size, stage: Stage) {
   require stage is not :recalling, (owner.supply > 0) == (@ledger.supply > 0)
-  require stage is :open or @recalls.was_recognized or not @is_recognized()
+  require stage is :open or @was_recognized or not @is_recognized()
   claim @id == old @id and @ceiling == ceiling and @stage == stage
   claim @ledger.account_count == account_count and @ledger.supply == owner.supply
   claim @height == 0 or @is_waiting
-  claim @was_recognized() == (old self).was_recognized()
+  claim @was_recognized == old @was_recognized
   claim @is_waiting
     == (@ledger.supply == 0
       and ((stage is :covering and not @is_recognized())
-        or (stage is :restoring and not @was_recognized())))
+        or (stage is :restoring and not @was_recognized)))
 
   // Only a change of supply alters what it holds, and by just the difference.
   claim @ledger.held == old @ledger.held + (owner.supply - old @ledger.supply)
@@ -158,15 +159,11 @@ pub fn Account.revise(edit self, owner: Member, account_count: Size, ceiling: Si
 
   claim @has_heard_nothing()
 
-  takes_part = if stage is :covering {
-    @is_recognized()
-  } else {
-    stage is :open or @recalls.was_recognized
-  }
+  takes_part = if stage is :covering { @is_recognized() } else { stage is :open or @was_recognized }
 
   @is_waiting = @ledger.supply == 0 and not takes_part
   write_off_debts(edit @ledger, @recalls)
-  @recalls = Recalls { was_recognized: @recalls.was_recognized }
+  @recalls = Recalls {}
   @stage = stage
   @height = if @is_waiting { waiting_height } else { 0 }
   @memory = Memory {}
@@ -175,6 +172,11 @@ pub fn Account.revise(edit self, owner: Member, account_count: Size, ceiling: Si
 }
 
 pub fn Account.is_recognized(self) -> Bool { @ledger.supply == 0 and @ledger.held > 0 }
+
+// An editor uses one unit, and a founder none.
+fn Account.own_use(self) -> Size {
+  if @ledger.supply == 0 { 1 } else { 0 }
+}
 
 // True of an editor who would take a unit, and of an overdrawn founder.
 pub fn Account.is_in_need(self) -> Bool { @ledger.held < @own_use() and not @is_waiting }
@@ -232,7 +234,7 @@ pub spec fn Account.follows(self, earlier: Account) -> Bool {
     and @ceiling == earlier.ceiling
     and @stage == earlier.stage
     and @is_waiting == earlier.is_waiting
-    and @was_recognized() == earlier.was_recognized()
+    and @was_recognized == earlier.was_recognized
     and @is_in_total_recall() == earlier.is_in_total_recall()
     and @height >= earlier.height
     and @ledger.follows(earlier.ledger)
@@ -368,10 +370,11 @@ pub fn Account.receive(edit self, statement: Statement) -> List<Notice> {
 
 fn Account.heard(self, peer: AccountId) -> Heard { @memory.heard.get(peer) else Heard {} }
 
-// An editor keeps one unit. A founder offers its supply, or a unit for each account if that's less,
-// until it reaches the ceiling.
-fn Account.units_to_keep(self) -> Size {
-  if @ledger.supply == 0 { return 1 }
+fn Account.units_to_keep(self) -> Size { @own_use() + @withheld_supply() }
+
+// A founder offers its supply, or a unit for each account if that's less, until it reaches the
+// ceiling.
+fn Account.withheld_supply(self) -> Size {
   if @height >= @ceiling { @ledger.supply } else { max(@ledger.supply - @ledger.account_count, 0) }
 }
 

@@ -122,7 +122,7 @@ pub fn Federation.begin_recall(edit self, next: Roster) {
   claim identical(@roster, old @roster) and @stage is :recalling
   claim every id, holder in @accounts {
     holder.is_recognized() == (old @accounts)[id].is_recognized()
-      and holder.was_recognized() == holder.is_recognized()
+      and holder.was_recognized == holder.is_recognized()
       and is_marked(@at_risk, id) == (old self).is_downstream(next, id)
   }
 
@@ -150,7 +150,7 @@ pub fn Federation.begin_recall(edit self, next: Roster) {
           or (later.stage is :recalling
             and later.has_heard_nothing()
             and later.only_recalls_excess(next.members[other])
-            and later.was_recognized() == later.is_recognized()))
+            and later.was_recognized == later.is_recognized()))
     }
 
     holder.begin_recall(next.members[id], is_total)
@@ -180,7 +180,7 @@ pub fn Federation.revise(edit self, take roster: Roster, stage: Stage) {
   }
 
   claim every id, holder in @accounts {
-    holder.was_recognized() == (id < old @accounts.size and (old @accounts)[id].was_recognized())
+    holder.was_recognized == (id < old @accounts.size and (old @accounts)[id].was_recognized)
   }
 
   // Those who wait are the editors who weren't recognized when the step began.
@@ -188,7 +188,7 @@ pub fn Federation.revise(edit self, take roster: Roster, stage: Stage) {
     every id, holder in @accounts {
       holder.is_waiting
         == if id < old @accounts.size {
-          (old @accounts)[id].ledger.supply == 0 and not (old @accounts)[id].was_recognized()
+          (old @accounts)[id].ledger.supply == 0 and not (old @accounts)[id].was_recognized
         } else {
           holder.ledger.supply == 0
         }
@@ -233,7 +233,7 @@ pub fn Federation.revise(edit self, take roster: Roster, stage: Stage) {
 spec fn is_blank(holder: Account, id: Int) -> Bool {
   holder.id == id
     and holder.stage is :open
-    and not holder.was_recognized()
+    and not holder.was_recognized
     and every peer: AccountId {
       holder.ledger.link(peer).sent == 0 and holder.ledger.link(peer).received == 0
     }
@@ -248,8 +248,8 @@ spec fn is_revision(later: Account, earlier: Account, roster: Roster, stage: Sta
     and later.is_waiting
       == (earlier.ledger.supply == 0
         and ((stage is :covering and not earlier.is_recognized())
-          or (stage is :restoring and not earlier.was_recognized())))
-    and later.was_recognized() == earlier.was_recognized()
+          or (stage is :restoring and not earlier.was_recognized)))
+    and later.was_recognized == earlier.was_recognized
     and later.is_recognized() == earlier.is_recognized()
     and every peer: AccountId {
       later.ledger.link(peer).sent == max(earlier.ledger.link(peer).sent, earlier.owed(peer))
@@ -275,7 +275,7 @@ pub spec fn Federation.follows(self, earlier: Federation) -> Bool {
       (@accounts[id].is_recognized()
           or not earlier.accounts[id].is_recognized()
           or is_marked(@at_risk, id))
-        and @accounts[id].was_recognized() == earlier.accounts[id].was_recognized()
+        and @accounts[id].was_recognized == earlier.accounts[id].was_recognized
         and @accounts[id].is_waiting == earlier.accounts[id].is_waiting
         and @accounts[id].ledger.held >= min(earlier.accounts[id].ledger.held, 0)
     }

@@ -17,7 +17,6 @@ data Recalls {
   sources: List<AccountId> = [],  // The neighbors that it may still recall units from.
   creditors: Deque<AccountId> = Deque(),  // Those that it has yet to return units to.
   is_total: Bool = false,
-  was_recognized: Bool = false,  // When the step began.
 }
 
 pub fn Account.asked(self, peer: AccountId) -> Size { @recalls.asked_of(peer) }
@@ -36,8 +35,6 @@ spec fn Recalls.is_empty(self) -> Bool {
 fn total_for(totals: Map<AccountId, Size>, peer: AccountId) -> Size {
   if totals.is_empty() { 0 } else { totals.get(peer) else 0 }
 }
-
-pub spec fn Account.was_recognized(self) -> Bool { @recalls.was_recognized }
 
 pub spec fn Account.is_in_total_recall(self) -> Bool { @recalls.is_total }
 
@@ -82,21 +79,16 @@ pub fn Account.begin_recall(edit self, owner: Member, is_total: Bool = false) {
   require @stage is :open
   claim @id == old @id and @ceiling == old @ceiling and identical(@ledger, old @ledger)
   claim @stage is :recalling and @has_heard_nothing()
-  claim @only_recalls_excess(owner), @was_recognized() == @is_recognized()
+  claim @only_recalls_excess(owner), @was_recognized == @is_recognized()
 
   peers = @ledger.links.keys()
-  @recalls = Recalls {
-    left: @ledger.held,
-    sources: peers,
-    is_total,
-    was_recognized: @is_recognized(),
-  }
-
+  @was_recognized = @is_recognized()
+  @recalls = Recalls { left: @ledger.held, sources: peers, is_total }
   @stage = :recalling
   @height = 0
   @memory = Memory {}
   for peer in peers {
-    invariant @only_recalls_excess(owner), @was_recognized() == @is_recognized()
+    invariant @only_recalls_excess(owner), @was_recognized == @is_recognized()
 
     is_emptied = is_total and owner.capacity(peer) < @ledger.link(peer).capacity
     excess = @unrecalled(peer) - if is_emptied { 0 } else { owner.capacity(peer) }
@@ -215,10 +207,6 @@ spec fn Account.only_owes_more_since(self, earlier: Account) -> Bool {
     and every peer: AccountId {
       @owed(peer) == earlier.owed(peer) or @owed(peer) == @ledger.link(peer).received
     }
-}
-
-fn Account.own_use(self) -> Size {
-  if @ledger.supply == 0 { 1 } else { 0 }
 }
 
 fn Account.pay_debts(edit self) -> List<Notice> {
