@@ -9,7 +9,7 @@
 //
 // Getting there a step at a time is slow. But no route can cross a height that no account has, so
 // when the simulation announces one, all who are above it go straight to the ceiling.
-part recall
+part recall, ordinary_recall, total_recall
 
 import ./ledger { Ledger, Link }
 import ./roster { AccountId, Member, Roster }
@@ -26,10 +26,11 @@ pub data Statement {
   owed: Size = 0,   // What it knows that `sent` has to reach.
 }
 
-// A step takes every account through these in turn, though it skips the second unless it lowers a
-// supply that's in use. A run has only the last.
+// A step takes every account through these in turn, though it skips the second unless the recall
+// was total. A run has only the last.
 pub type Stage =
-  | recalling  // Units come back from the endorsements that were withdrawn or lowered.
+  // Units come back from the endorsements that were withdrawn or lowered.
+  | recalling(RecallKind)
   | covering   // Spare units go only to and through founders and those who still are recognized.
   | restoring  // Spare units go only to and through founders and those who were recognized.
   | open       // Spare units go to anyone in need.
@@ -96,7 +97,7 @@ pub type Account {
     or @ledger.held > 0
     or every peer: AccountId { not is_supported(@ledger, @recalls, peer) }
 
-  claim @stage is not :recalling or every peer: AccountId {
+  claim @stage is not :recalling(_) or every peer: AccountId {
     not is_supported(@ledger, @recalls, peer) or @recalls.sources.has(peer)
   }
 
@@ -104,7 +105,7 @@ pub type Account {
     or (@stage is :covering | :restoring and @ledger.supply == 0 and @ledger.held == 0)
 
   // Heights play no part in a recall, and recalls none in the other stages.
-  claim if @stage is :recalling { @height == 0 } else { @recalls.is_empty() }
+  claim if @stage is :recalling(_) { @height == 0 } else { @recalls.is_empty() }
 
 // An editor who's waiting stands above everyone, and so refuses any unit, and isn't offered more.
 const waiting_height = 1 << 55
@@ -135,7 +136,7 @@ pub fn Account.new(roster: Roster, id: AccountId, ceiling: Size) -> Account {
 // Takes on its own part of a new roster. The old heights don't measure the new routes, so every
 // account has to do this together, while no statement is in flight.
 pub fn Account.revise(edit self, owner: Member, account_count: Size, ceiling: Size, stage: Stage) {
-  require stage is not :recalling, (owner.supply > 0) == (@ledger.supply > 0)
+  require stage is not :recalling(_), (owner.supply > 0) == (@ledger.supply > 0)
   require stage is :open or @was_recognized or not @is_recognized()
   claim @id == old @id and @ceiling == ceiling and @stage == stage
   claim @ledger.account_count == account_count and @ledger.supply == owner.supply
@@ -186,7 +187,7 @@ pub fn Account.is_stranded_by(self, cutoff: Size) -> Bool { cutoff <= @height < 
 
 // Every account has to hear this together, but statements may be in flight.
 pub fn Account.hear_cutoff(edit self, cutoff: Size) {
-  proved require @stage is not :recalling, cutoff > 0 or not @is_in_need()
+  proved require @stage is not :recalling(_), cutoff > 0 or not @is_in_need()
   claim identical(self, Account { ..old self, height: @height })
   claim @height == if (old self).is_stranded_by(cutoff) { @ceiling } else { old @height }
 
@@ -235,7 +236,6 @@ pub spec fn Account.follows(self, earlier: Account) -> Bool {
     and @stage == earlier.stage
     and @is_waiting == earlier.is_waiting
     and @was_recognized == earlier.was_recognized
-    and @is_in_total_recall() == earlier.is_in_total_recall()
     and @height >= earlier.height
     and @ledger.follows(earlier.ledger)
     and (@is_recognized() or not earlier.is_recognized() or @is_recalled_from())
@@ -273,7 +273,7 @@ pub fn Account.start(edit self) -> List<Notice> {
   claim @only_sent_since(old self), @kept_step_since(old self)
   claim @is_at_rest(), @pushes_fit(result)
   claim identical(@recalls, old @recalls), @has_heard_nothing()
-  claim if @stage is :recalling { identical(@ledger, old @ledger) }
+  claim if @stage is :recalling(_) { identical(@ledger, old @ledger) }
   claim every peer in 0..@ledger.account_count { not @awaits(peer) or asks(result, peer) }
 
   @memory = Memory {}
@@ -327,7 +327,7 @@ pub fn Account.receive(edit self, statement: Statement) -> List<Notice> {
         <= max((old self).owed(peer), if peer == statement.from { statement.asked } else { 0 })
   }
 
-  claim if @stage is :recalling { @only_recalled_since(old self) }
+  claim if @stage is :recalling(_) { @only_recalled_since(old self) }
 
   // It never sends or recalls units without a notice.
   claim every peer in 0..@ledger.account_count {
@@ -354,11 +354,10 @@ pub fn Account.receive(edit self, statement: Statement) -> List<Notice> {
     notices.push(Notice { to: sender, action: :refuse(units) })
   }
 
-  if @stage is :recalling {
-    notices += @accept_recall(sender, statement.asked)
-    notices += @pay_debts()
-  } else {
-    notices += @pass_on_spare_units()
+  notices += match @stage {
+    :recalling(:ordinary) => @meet_ordinary_recall(sender, statement.asked)
+    :recalling(:total) => @meet_total_recall(sender, statement.asked)
+    :covering | :restoring | :open => @pass_on_spare_units()
   }
 
   if statement.wants_reply and not notices.any(notice => notice.to == sender) {
@@ -380,7 +379,7 @@ fn Account.withheld_supply(self) -> Size {
 
 // Recalled units stay with the endorser until the next stage.
 fn Account.spare_units(self) -> Size {
-  if @stage is :recalling { 0 } else { max(@ledger.held - @units_to_keep(), 0) }
+  if @stage is :recalling(_) { 0 } else { max(@ledger.held - @units_to_keep(), 0) }
 }
 
 fn Account.is_downhill(self, peer: AccountId) -> Bool {
@@ -392,7 +391,7 @@ fn Account.pass_on_spare_units(edit self) -> List<Notice> {
   claim @only_sent_since(old self), @kept_step_since(old self)
   claim @is_at_rest(), @pushes_fit(result)
   claim identical(@memory.heard, old @memory.heard), identical(@recalls, old @recalls)
-  claim if @stage is :recalling { identical(@ledger, old @ledger) }
+  claim if @stage is :recalling(_) { identical(@ledger, old @ledger) }
   claim every peer in 0..@ledger.account_count {
     @ledger.link(peer).sent == (old @ledger).link(peer).sent or asks(result, peer)
   }

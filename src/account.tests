@@ -99,10 +99,13 @@ fn recall_from_ada(asked: Size) -> Statement {
 }
 
 // Bob has two of Ada's units, and has passed one to Cyd.
-fn middleman() -> Account {
+fn middleman(kind: RecallKind) -> Account {
   var editor = open(bob)
   _ = editor.receive(transfer(ada, bob, sent: 2, height: 1))
-  editor.begin_recall(Member { name: "bob", community: "de", endorses: Map.of_pairs([(cyd, 1)]) })
+  editor.begin_recall(
+    Member { name: "bob", community: "de", endorses: Map.of_pairs([(cyd, 1)]) },
+    kind,
+  )
   editor
 }
 
@@ -110,7 +113,7 @@ test "an endorser recalls just what no longer fits, until the recall is confirme
   var founder = open(ada)
   _ = founder.start()
   endorses = Map<AccountId, Size>.of_pairs([(bob, 1), (cyd, 1)])
-  founder.begin_recall(Member { name: "ada", community: "en", supply: 3, endorses })
+  founder.begin_recall(Member { name: "ada", community: "en", supply: 3, endorses }, :ordinary)
   expect founder.start()
     == [Notice { to: bob, action: :recall(1) }, Notice { to: cyd, action: :repeat }]
 
@@ -120,7 +123,7 @@ test "an endorser recalls just what no longer fits, until the recall is confirme
 }
 
 test "an editor meets a recall with what they passed on, and keeps their own unit" {
-  var editor = middleman()
+  var editor = middleman(:ordinary)
   expect editor.receive(recall_from_ada(1))
     == [Notice { to: cyd, action: :recall(1) }, Notice { to: ada, action: :confirm }]
   expect editor.receive(recall_from_ada(1)) == [Notice { to: ada, action: :confirm }]
@@ -130,9 +133,26 @@ test "an editor meets a recall with what they passed on, and keeps their own uni
 }
 
 test "an editor gives up their own unit when all of theirs are recalled, and a crash forgets no debt" {
-  var editor = middleman()
+  var editor = middleman(:ordinary)
   expect editor.receive(recall_from_ada(2))
     == [Notice { to: cyd, action: :recall(1) }, Notice { to: ada, action: :give_back(1) }]
   _ = editor.start()
+  expect not editor.is_recognized() and editor.debts() == [(ada, 1)]
+}
+
+test "a total recall empties a lowered endorsement whose units still fit, and no other" {
+  var founder = open(ada)
+  _ = founder.start()
+  endorses = Map<AccountId, Size>.of_pairs([(bob, 2), (cyd, 3)])
+  founder.begin_recall(Member { name: "ada", community: "en", supply: 3, endorses }, :total)
+  expect founder.start()
+    == [Notice { to: bob, action: :recall(2) }, Notice { to: cyd, action: :repeat }]
+}
+
+test "an editor whom a total recall reaches returns more than was asked, and keeps nothing" {
+  var editor = middleman(:total)
+  expect editor.receive(recall_from_ada(0)) == [Notice { to: ada, action: :confirm }]
+  expect editor.receive(recall_from_ada(1))
+    == [Notice { to: cyd, action: :recall(1) }, Notice { to: ada, action: :give_back(1) }]
   expect not editor.is_recognized() and editor.debts() == [(ada, 1)]
 }

@@ -2,7 +2,7 @@
 // to those, so its claims hold for any order of deliveries, losses, duplicates and restarts.
 part exposure
 
-import ./account { Account, Action, Notice, Stage, Statement }
+import ./account { Account, Action, Notice, RecallKind, Stage, Statement }
 import ./ledger { Link }
 import ./roster { AccountId, Roster }
 
@@ -58,7 +58,7 @@ pub type Federation {
     }
   }
 
-  claim @stage is :recalling or @at_risk.is_empty()
+  claim @stage is :recalling(_) or @at_risk.is_empty()
 
   // A statement may be out of date, but it never overstates a total or a height.
   claim every statement in @in_flight {
@@ -105,21 +105,23 @@ pub fn Federation.new(take roster: Roster) -> Federation {
   Federation { roster, accounts, ceiling }
 }
 
-// True if a later roster lowers a supply to less than that founder's endorsements carry. No other
-// change can overdraw a founder.
-pub fn Federation.cuts_used_supply(self, next: Roster) -> Bool {
-  @accounts.any(holder => {
+// The recall has to be total if a later roster lowers a supply to less than that founder's
+// endorsements carry. No other change can overdraw a founder.
+pub fn Federation.recall_needed_for(self, next: Roster) -> RecallKind {
+  cuts_used_supply = @accounts.any(holder => {
     supply = next.members[holder.id].supply
     supply < holder.ledger.supply and supply < holder.ledger.passed_on()
   })
+
+  if cuts_used_supply { :total } else { :ordinary }
 }
 
-// Has each account recall what its own endorsements can't carry in a later roster. The old roster
-// stands until they have all settled.
-pub fn Federation.begin_recall(edit self, next: Roster) {
+// Has each account recall units from the endorsements that a later roster withdraws or lowers. The
+// old roster stands until the recall is over.
+pub fn Federation.begin_recall(edit self, next: Roster, kind: RecallKind) {
   require @in_flight.is_empty(), next.members.size >= @accounts.size
   proved require @is_settled()
-  claim identical(@roster, old @roster) and @stage is :recalling
+  claim identical(@roster, old @roster) and @stage == :recalling(kind)
   claim every id, holder in @accounts {
     holder.is_recognized() == (old @accounts)[id].is_recognized()
       and holder.was_recognized == holder.is_recognized()
@@ -137,9 +139,8 @@ pub fn Federation.begin_recall(edit self, next: Roster) {
     @risk_runs_downstream(next, from, to)
   }
 
-  is_total = @cuts_used_supply(next)
   @at_risk = proof_only(range_list(0, @accounts.size).map(id => @is_downstream(next, id)))
-  @stage = :recalling
+  @stage = :recalling(kind)
   for id, edit holder in @accounts {
     invariant @accounts.size == old @accounts.size
     invariant every other, later in @accounts {
@@ -147,13 +148,13 @@ pub fn Federation.begin_recall(edit self, next: Roster) {
         and later.ceiling == (old @accounts)[other].ceiling
         and identical(later.ledger, (old @accounts)[other].ledger)
         and (other >= id
-          or (later.stage is :recalling
+          or (later.stage == :recalling(kind)
             and later.has_heard_nothing()
-            and later.only_recalls_excess(next.members[other])
+            and later.has_only_begun_recall(next.members[other])
             and later.was_recognized == later.is_recognized()))
     }
 
-    holder.begin_recall(next.members[id], is_total)
+    holder.begin_recall(next.members[id], kind)
   }
 
   // Even a total recall begins only at lowered endorsements that carry units.
@@ -162,7 +163,7 @@ pub fn Federation.begin_recall(edit self, next: Roster) {
       if @accounts[from].asked(to) > 0 { is_marked(@at_risk, to) }
     }
   } by {
-    prove @accounts[from].only_recalls_excess(next.members[from])
+    prove @accounts[from].has_only_begun_recall(next.members[from])
     prove @accounts[from].asked(to) == 0
       or ((old self).link(from, to).inflow() < 0
         and next.capacity(from, to) < (old self).link(from, to).capacity)
@@ -172,7 +173,7 @@ pub fn Federation.begin_recall(edit self, next: Roster) {
 
 // Moves on to a later roster. Each account is told only its own supply and endorsements.
 pub fn Federation.revise(edit self, take roster: Roster, stage: Stage) {
-  require roster.members.size >= @accounts.size, stage is not :recalling
+  require roster.members.size >= @accounts.size, stage is not :recalling(_)
   proved require @is_quiet()
   claim identical(@roster, old roster) and @stage == stage
   claim every id, holder in old @accounts {
@@ -300,14 +301,14 @@ pub fn Federation.overdrawn(self) -> List<AccountId> {
 
 // True if nothing is being recalled, every unit has arrived, and nobody has one to pass on.
 pub spec fn Federation.is_at_rest(self) -> Bool {
-  @stage is not :recalling and every from in 0..@accounts.size {
+  @stage is not :recalling(_) and every from in 0..@accounts.size {
     @accounts[from].is_at_rest()
       and every to in 0..@accounts.size { @link(from, to).sent == @link(to, from).received }
   }
 }
 
 pub proof fn Federation.quiet_is_at_rest(self) {
-  require @is_quiet(), @stage is not :recalling
+  require @is_quiet(), @stage is not :recalling(_)
   claim @is_at_rest()
 }
 
@@ -315,7 +316,7 @@ pub proof fn Federation.quiet_is_at_rest(self) {
 // 0, and a route goes down by at most a step at a time, so it can't pass a height that no account
 // has.
 pub spec fn Federation.is_cutoff(self, height: Size) -> Bool {
-  @stage is not :recalling and every holder in @accounts {
+  @stage is not :recalling(_) and every holder in @accounts {
     if height == 0 { not holder.is_in_need() } else { holder.height != height }
   }
 }
@@ -324,7 +325,7 @@ pub spec fn Federation.is_cutoff(self, height: Size) -> Bool {
 pub fn Federation.find_cutoff(self) -> Size? {
   claim if result is some(height) { @is_cutoff(height) }
 
-  if @stage is :recalling { return none }
+  if @stage is :recalling(_) { return none }
   cutoff = if @accounts.any(holder => holder.is_in_need()) { @lowest_empty_height() } else { 0 }
   if @accounts.any(holder => holder.is_stranded_by(cutoff)) { cutoff } else { none }
 }

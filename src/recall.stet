@@ -1,22 +1,18 @@
-// How an account gets units back when an endorsement is withdrawn or lowered.
-//
-// The endorser recalls what no longer fits. An account that can't spare what's recalled from it
-// recalls the rest from those that it passed units to. An editor gives up their own unit last, so
-// units never pass through an editor who isn't recognized. No units are pushed meanwhile.
-//
-// If the step also lowers a supply that's in use, the recall is total. A lowered endorsement is
-// then emptied, and each account that a recall reaches recalls all that it passed on, and returns
-// all that it was given. That frees the unit of every editor who may lose one, and of no other.
+// How an account gets units back when an endorsement is withdrawn or lowered. No units are pushed
+// meanwhile. This file has the books that both kinds of recall keep, and each kind has a file for
+// its own rules.
 part of account
+
+// A step's recall is total if the step also lowers a supply that's in use.
+pub type RecallKind = ordinary | total
 
 // Recalls are running totals too, so they can be lost, repeated and reordered as transfers can.
 data Recalls {
   asked: Map<AccountId, Size> = Map(),  // What the total received from a neighbor has to reach.
   owed: Map<AccountId, Size> = Map(),  // What the total sent to a neighbor has to reach.
-  left: Int = 0,  // What it will hold once all are met, unless they're total.
+  left: Int = 0,  // What it will hold once all are met, in an ordinary recall.
   sources: List<AccountId> = [],  // The neighbors that it may still recall units from.
   creditors: Deque<AccountId> = Deque(),  // Those that it has yet to return units to.
-  is_total: Bool = false,
 }
 
 pub fn Account.asked(self, peer: AccountId) -> Size { @recalls.asked_of(peer) }
@@ -36,8 +32,6 @@ fn total_for(totals: Map<AccountId, Size>, peer: AccountId) -> Size {
   if totals.is_empty() { 0 } else { totals.get(peer) else 0 }
 }
 
-pub spec fn Account.is_in_total_recall(self) -> Bool { @recalls.is_total }
-
 // True once a neighbor's recall has reached it.
 pub spec fn Account.is_recalled_from(self) -> Bool {
   any peer in 0..@ledger.account_count { @owed(peer) > 0 }
@@ -52,13 +46,6 @@ spec fn is_supported(ledger: Ledger, recalls: Recalls, peer: AccountId) -> Bool 
   ledger.link(peer).sent > max(ledger.link(peer).received, recalls.asked_of(peer))
 }
 
-// True if it owes nothing, will have a unit for its own use, or has recalled all that it can.
-spec fn Account.has_recalled_enough(self) -> Bool {
-  @recalls.creditors.is_empty()
-    or (not @recalls.is_total and @recalls.left >= @own_use())
-    or @recalls.sources.is_empty()
-}
-
 // True if it supports nobody new, and has only recalled units from those that it did support, to
 // meet a recall of its own.
 pub spec fn Account.only_recalled_since(self, earlier: Account) -> Bool {
@@ -68,43 +55,57 @@ pub spec fn Account.only_recalled_since(self, earlier: Account) -> Bool {
   }
 }
 
+// True if it has done nothing but that, and has a notice for each neighbor that it recalled from.
+spec fn Account.only_passed_recall_on(self, earlier: Account, notices: [Notice]) -> Bool {
+  identical(self, Account { ..earlier, recalls: @recalls })
+    and identical(@recalls.owed, earlier.recalls.owed)
+    and @follows(earlier)
+    and @only_recalled_since(earlier)
+    and @pushes_fit(notices)
+    and every peer in 0..@ledger.account_count {
+      @asked(peer) == earlier.asked(peer) or asks(notices, peer)
+    }
+}
+
+// The same, though it may also have taken on debts, and paid some with a notice.
+spec fn Account.only_met_recall(self, earlier: Account, notices: [Notice]) -> Bool {
+  @only_sent_since(earlier)
+    and @only_recalled_since(earlier)
+    and identical(@memory, earlier.memory)
+    and @pushes_fit(notices)
+    and every peer in 0..@ledger.account_count {
+      (@ledger.link(peer).sent == earlier.ledger.link(peer).sent
+          and @asked(peer) == earlier.asked(peer))
+        or asks(notices, peer)
+    }
+}
+
 // The units that it has yet to return to each neighbor that's waiting for some.
 pub fn Account.debts(self) -> List<(AccountId, Size)> {
   @recalls.creditors.map(peer => (peer, @debt(peer)))
 }
 
-// Recalls whatever its endorsements carry beyond the capacities that `owner` now gives them. Every
-// account has to do this together, while no statement is in flight.
-pub fn Account.begin_recall(edit self, owner: Member, is_total: Bool = false) {
+// `owner` has its endorsements as the step leaves them. Every account has to do this together,
+// while no statement is in flight.
+pub fn Account.begin_recall(edit self, owner: Member, kind: RecallKind) {
   require @stage is :open
   claim @id == old @id and @ceiling == old @ceiling and identical(@ledger, old @ledger)
-  claim @stage is :recalling and @has_heard_nothing()
-  claim @only_recalls_excess(owner), @was_recognized == @is_recognized()
+  claim @stage == :recalling(kind) and @has_heard_nothing()
+  claim @has_only_begun_recall(owner), @was_recognized == @is_recognized()
 
-  peers = @ledger.links.keys()
   @was_recognized = @is_recognized()
-  @recalls = Recalls { left: @ledger.held, sources: peers, is_total }
-  @stage = :recalling
+  @recalls = Recalls { left: @ledger.held, sources: @ledger.links.keys() }
+  @stage = :recalling(kind)
   @height = 0
   @memory = Memory {}
-  for peer in peers {
-    invariant @only_recalls_excess(owner), @was_recognized == @is_recognized()
-
-    is_emptied = is_total and owner.capacity(peer) < @ledger.link(peer).capacity
-    excess = @unrecalled(peer) - if is_emptied { 0 } else { owner.capacity(peer) }
-    if excess > 0 { @recall(peer, excess) }
+  match kind {
+    :ordinary => @begin_ordinary_recall(owner)
+    :total => @begin_total_recall(owner)
   }
 }
 
-pub spec fn Account.only_recalls_excess(self, owner: Member) -> Bool {
-  every peer in 0..@ledger.account_count {
-    @owed(peer) == 0
-      and (@asked(peer) == 0
-        or -@ledger.link(peer).inflow() > owner.capacity(peer)
-        or (@recalls.is_total
-          and @ledger.link(peer).inflow() < 0
-          and owner.capacity(peer) < @ledger.link(peer).capacity))
-  }
+pub spec fn Account.has_only_begun_recall(self, owner: Member) -> Bool {
+  if @is_in_total_recall() { @only_empties_lowered(owner) } else { @only_recalls_excess(owner) }
 }
 
 fn Account.debt(self, peer: AccountId) -> Size { max(@owed(peer) - @ledger.link(peer).sent, 0) }
@@ -120,65 +121,19 @@ fn Account.unrecalled(self, peer: AccountId) -> Int {
 }
 
 fn Account.recall(edit self, peer: AccountId, units: Size) {
-  proved require @stage is :recalling, units <= @unrecalled(peer)
+  proved require @stage is :recalling(_), units <= @unrecalled(peer)
 
   @recalls.asked[peer] = @ledger.link(peer).received + @expected(peer) + units
   @recalls.left += units
 }
 
-// Takes in whatever is new in a neighbor's recall, and passes on what it can't meet itself.
-fn Account.accept_recall(edit self, from: AccountId, total: Size) -> List<Notice> {
-  proved require @stage is :recalling,
-    from < @ledger.account_count,
-    total <= @ledger.link(from).received
-  claim identical(self, Account { ..old self, recalls: @recalls }), @follows(old self)
-  claim @only_recalled_since(old self), @has_recalled_enough()
-  claim every peer: AccountId {
-    (@recalls.is_total and total > 0 and @owed(peer) == @ledger.link(peer).received)
-      or @owed(peer) == max((old self).owed(peer), if peer == from { total } else { 0 })
-  }
-
-  claim @pushes_fit(result)
-  claim every peer in 0..@ledger.account_count {
-    @asked(peer) == (old self).asked(peer) or asks(result, peer)
-  }
-
-  is_first = total > 0 and @recalls.owed.is_empty()
-  @owe(from, total)
-  if is_first and @recalls.is_total { @owe_everything() }
-
-  var notices = List<Notice>()
-  while not @recalls.creditors.is_empty() and (@recalls.is_total or @recalls.left < @own_use()) {
-    invariant identical(self, Account { ..old self, recalls: @recalls }), @follows(old self)
-    invariant @pushes_fit(notices), @only_recalled_since(old self)
-    invariant every peer in 0..@ledger.account_count {
-      @asked(peer) == (old self).asked(peer) or asks(notices, peer)
-    }
-
-    peer = @recalls.sources.last() else break
-    prove @owed(@recalls.creditors[0]) > 0 and @is_recalled_from()
-    units = if @recalls.is_total {
-      @unrecalled(peer)
-    } else {
-      min(@own_use() - @recalls.left, @unrecalled(peer))
-    }
-
-    if units <= 0 {
-      _ = @recalls.sources.pop()
-      continue
-    }
-
-    @recall(peer, units)
-    notices.push(Notice { to: peer, action: :recall(units) })
-  }
-
-  notices
+// Only units that it has received can be recalled from it.
+spec fn Account.can_owe(self, peer: AccountId, total: Size) -> Bool {
+  @stage is :recalling(_) and peer < @ledger.account_count and total <= @ledger.link(peer).received
 }
 
 fn Account.owe(edit self, peer: AccountId, total: Size) {
-  proved require @stage is :recalling,
-    peer < @ledger.account_count,
-    total <= @ledger.link(peer).received
+  proved require @can_owe(peer, total)
 
   if total <= @owed(peer) { return }
   earlier_debt = @debt(peer)
@@ -187,30 +142,14 @@ fn Account.owe(edit self, peer: AccountId, total: Size) {
   if earlier_debt == 0 { @recalls.creditors.push_back(peer) }
 }
 
-// Even to the endorsers who haven't asked.
-fn Account.owe_everything(edit self) {
-  proved require @stage is :recalling
-  claim @only_owes_more_since(old self)
-
-  for peer in @ledger.links.keys() {
-    invariant @only_owes_more_since(old self)
-
-    link = @ledger.link(peer)
-    if link.inflow() > 0 { @owe(peer, link.received) }
-  }
+// An editor can't give up their own unit until they have recalled all that they passed on.
+spec fn Account.can_pay_down_to(self, kept: Int) -> Bool {
+  @recalls.creditors.is_empty() or kept >= @own_use() or @recalls.sources.is_empty()
 }
 
-spec fn Account.only_owes_more_since(self, earlier: Account) -> Bool {
-  Recalls { owed, left, creditors, .. } = @recalls
-  identical(self, Account { ..earlier, recalls: @recalls })
-    and identical(@recalls, Recalls { ..earlier.recalls, owed, left, creditors })
-    and every peer: AccountId {
-      @owed(peer) == earlier.owed(peer) or @owed(peer) == @ledger.link(peer).received
-    }
-}
-
-fn Account.pay_debts(edit self) -> List<Notice> {
-  proved require @stage is :recalling, @has_recalled_enough()
+// Pays its creditors in turn, with what it holds beyond `kept`.
+fn Account.pay_debts(edit self, kept: Int) -> List<Notice> {
+  proved require @stage is :recalling(_), @can_pay_down_to(kept)
   claim @only_sent_since(old self), @pushes_fit(result)
   claim identical(@memory, old @memory), @only_recalled_since(old self)
   claim identical(@recalls, Recalls { ..old @recalls, creditors: @recalls.creditors })
@@ -219,9 +158,8 @@ fn Account.pay_debts(edit self) -> List<Notice> {
   }
 
   var notices = List<Notice>()
-  kept = if @recalls.is_total { 0 } else { min(@own_use(), @recalls.left) }
   while @ledger.held > kept {
-    invariant @only_sent_since(old self), @pushes_fit(notices), @has_recalled_enough()
+    invariant @only_sent_since(old self), @pushes_fit(notices), @can_pay_down_to(kept)
     invariant identical(@memory, old @memory), @only_recalled_since(old self)
     invariant identical(@recalls, Recalls { ..old @recalls, creditors: @recalls.creditors })
     invariant every peer in 0..@ledger.account_count {

@@ -148,14 +148,14 @@ pub fn Simulation.follow<E>(edit self, name: Str, roster: Roster, watch: fn(Int,
   spec before = @state()
   watch(@round + 1, :step_begins(name))
   @crashes_left = @faults.restarts
-  is_short = @state().cuts_used_supply(roster)
-  @begin_stage(roster, :recalling)
+  recall = @state().recall_needed_for(roster)
+  @begin_stage(roster, :recalling(recall))
   @run_until_quiet(watch)
   for holder in @state().accounts {
     for (peer, units) in holder.debts() { watch(@round, :written_off(holder.id, peer, units)) }
   }
 
-  if is_short {
+  if recall is :total {
     @begin_stage(roster, :covering)
     @run_until_quiet(watch)
   }
@@ -199,10 +199,10 @@ proof fn Simulation.idle_nodes_await_nothing(self) {
 
 // An idle node remembers nothing outside its accounts, so the nodes can be made afresh.
 fn Simulation.begin_stage(edit self, roster: Roster, stage: Stage) {
-  proved require if stage is :recalling { @state().is_settled() } else { @state().is_quiet() }
+  proved require if stage is :recalling(_) { @state().is_settled() } else { @state().is_quiet() }
 
-  if stage is :recalling {
-    @gate.whole().begin_recall(roster)
+  if stage is :recalling(kind) {
+    @gate.whole().begin_recall(roster, kind)
   } else {
     @gate.whole().revise(roster, stage)
   }
