@@ -5,6 +5,12 @@ import ./federation { Federation }
 import ./roster { Change, Roster }
 import ./simulation { Faults, Simulation }
 
+// Each generator has its own stream of a seed's numbers, so that their draws are independent. Add
+// a new one at the end, so that a seed still gives the others what it did.
+pub type Stream = tangled_roster | faults | long_roster | history | tight_supplies | wide_roster
+
+pub fn rng_for(stream: Stream, seed: Int) -> random.Rng { random.stream(seed, Int(stream)) }
+
 pub type Shape = tangled | long
 
 pub fn random_roster(shape: Shape, seed: Int) -> Roster {
@@ -16,7 +22,7 @@ pub fn random_roster(shape: Shape, seed: Int) -> Roster {
 
 // Has up to 16 accounts, with any number of founders, and cycles and mutual endorsements.
 fn tangled_roster(seed: Int) -> Roster {
-  var rng = random.stream(seed, 0), made = Roster.new()
+  var rng = rng_for(:tangled_roster, seed), made = Roster.new()
   count = rng.between(1, 16)
   for number in 0..count {
     id = made.add("u{number}", "c{rng.below(4)}")
@@ -34,7 +40,7 @@ fn tangled_roster(seed: Int) -> Roster {
 // Has up to 48 accounts in a line, with a few shortcuts and ways back, so routes are nearly as long
 // as they can be. The supply is close to what's needed or else huge, and so are the capacities.
 fn long_roster(seed: Int) -> Roster {
-  var rng = random.stream(seed, 2), made = Roster.new()
+  var rng = rng_for(:long_roster, seed), made = Roster.new()
   count = rng.between(2, 48)
   var line = List.filled_by(count, number => made.add("u{number}", "c{rng.below(6)}"))
   rng.shuffle(edit line)
@@ -60,9 +66,31 @@ fn near_or_huge(edit rng: random.Rng, needed: Int) -> Size {
   max(needed + rng.between(-2, 2), 1)
 }
 
+// Has hundreds of accounts, all within a few endorsements of a founder or out of reach altogether.
+// It may be a star, a tree or a web, and the founders have from one unit to plenty to spare.
+pub fn wide_roster(seed: Int) -> Roster {
+  var rng = rng_for(:wide_roster, seed), made = Roster.new()
+  (count, founders) = (rng.between(300, 400), rng.between(1, 3))
+  (endorsers, fan_out) = (rng.between(1, 4), [4, 20, count][rng.below(3)])
+  for number in 0..count {
+    id = made.add("u{number}", "c{rng.below(6)}")
+    if id < founders { continue }
+    if rng.below(100) > 0 { made.endorse((id - founders) / fan_out, id, count) }
+  }
+
+  for _ in 0..(endorsers - 1) * count {
+    (from, to) = (rng.below(count), rng.below(count))
+    if from != to { made.endorse(from, to, [1, 2, count][rng.below(3)]) }
+  }
+
+  made.make_founder(0, count - founders + [1, 2, 1 << 40][rng.below(3)])
+  for id in 1..founders { made.make_founder(id, rng.between(1, count)) }
+  made
+}
+
 // The rosters that a few steps leave, one after another.
 pub fn random_history(given: Roster, seed: Int) -> List<Roster> {
-  var rng = random.stream(seed, 3), standing = copy given, history = List<Roster>()
+  var rng = rng_for(:history, seed), standing = copy given, history = List<Roster>()
   for _ in 0..4 {
     for _ in 0..rng.below(6) {
       if random_change(standing, edit rng) is some(change) { standing.apply(change) }
@@ -90,7 +118,7 @@ fn random_change(given: Roster, edit rng: random.Rng) -> Change? {
 }
 
 pub fn random_faults(seed: Int) -> Faults {
-  var rng = random.stream(seed, 1)
+  var rng = rng_for(:faults, seed)
   Faults {
     seed,
     loss: rng.below(70),
@@ -100,10 +128,14 @@ pub fn random_faults(seed: Int) -> Faults {
   }
 }
 
-pub fn settle(take roster: Roster, faults: Faults = Faults {}) -> Federation {
+pub fn finished_run(take roster: Roster, faults: Faults) -> Simulation {
   var run = Simulation.new(roster, faults)
   run.run((_, _) => {})
-  run.state()
+  run
+}
+
+pub fn settle(take roster: Roster, faults: Faults = Faults {}) -> Federation {
+  finished_run(roster, faults).state()
 }
 
 // The most editors that any routing could recognize, by the graph library's maximum flow. That
@@ -122,26 +154,4 @@ pub fn most_recognizable(roster: Roster) -> Int {
 
   network = graph.Network.from_edges(sink + 1, edges) else panic("the edges are in range")
   network.max_flow(source, sink, capacities).total
-}
-
-// Has hundreds of accounts, all within a few endorsements of a founder or out of reach altogether.
-// It may be a star, a tree or a web, and the founders have from one unit to plenty to spare.
-pub fn wide_roster(seed: Int) -> Roster {
-  var rng = random.stream(seed, 5), made = Roster.new()
-  (count, founders) = (rng.between(300, 400), rng.between(1, 3))
-  (endorsers, fan_out) = (rng.between(1, 4), [4, 20, count][rng.below(3)])
-  for number in 0..count {
-    id = made.add("u{number}", "c{rng.below(6)}")
-    if id < founders { continue }
-    if rng.below(100) > 0 { made.endorse((id - founders) / fan_out, id, count) }
-  }
-
-  for _ in 0..(endorsers - 1) * count {
-    (from, to) = (rng.below(count), rng.below(count))
-    if from != to { made.endorse(from, to, [1, 2, count][rng.below(3)]) }
-  }
-
-  made.make_founder(0, count - founders + [1, 2, 1 << 40][rng.below(3)])
-  for id in 1..founders { made.make_founder(id, rng.between(1, count)) }
-  made
 }

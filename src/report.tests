@@ -1,11 +1,5 @@
-import ./helpers { Shape, most_recognizable, random_faults, random_roster }
+import ./helpers { Shape, most_recognizable, random_faults, random_roster, settle }
 import ./roster_file
-
-fn printed_outcome(take given: Roster, seed: Int) -> Text {
-  var run = Simulation.new(given, random_faults(seed))
-  run.run((_, _) => {})
-  outcome(run.state())
-}
 
 // The numbers in the first line that begins with `start`.
 fn numbers_in(text: Str, start: Str) -> List<Int> {
@@ -15,7 +9,7 @@ fn numbers_in(text: Str, start: Str) -> List<Int> {
 
 test "the printed units add up, and agree with the printed chains" (shape: Shape, seed: Int) {
   given = random_roster(shape, seed)
-  text = printed_outcome(given, seed)
+  text = outcome(settle(given, random_faults(seed)))
   (supplied, best) = (given.members.sum(member => member.supply), most_recognizable(given))
   expect numbers_in(text, "Units:") == [supplied, best, supplied - best]
   expect numbers_in(text, "Recognized") == [best, given.members.count(member => member.supply == 0)]
@@ -80,7 +74,7 @@ test "every bottleneck is printed, with all of its limits" {
     endorse gus@fr hal@es 9
     endorse hal@es ivy@ja 9
     """)
-  sections = printed_outcome(given, each(0..5)).split_text("\n\n").list()
+  sections = outcome(settle(given, random_faults(each(0..5)))).split_text("\n\n").list()
   expect sections.size == 4
   expect sections[1] == """
     Bottleneck: 2 units for 3 editors

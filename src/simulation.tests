@@ -1,25 +1,85 @@
 import graph
 import ./helpers {
-  Shape, most_recognizable, random_faults, random_history, random_roster, settle, wide_roster,
+  Shape, finished_run, most_recognizable, random_faults, random_history, random_roster, rng_for,
+  settle, wide_roster,
 }
 import ./roster { AccountId, Change }
 import ./roster_file
 
-fn recognized_count(state: Federation) -> Int {
-  state.accounts.count(holder => holder.is_recognized())
+const storm: Str = embed "../test/storm.txt"
+
+fn ring(units: Int) -> Roster {
+  roster_file.parse("""
+    founder ada@en {units}
+    endorse ada@en bob@de {units}
+    endorse bob@de cyd@fr {units}
+    endorse cyd@fr ada@en {units}
+    """)
 }
+
+fn with_supply(given: Roster, founder: AccountId, supply: Size) -> Roster {
+  var next = copy given
+  next.make_founder(founder, supply)
+  next
+}
+
+// Gives some founders a supply that's near what they have out, and so is often too low.
+fn with_tight_supplies(given: Roster, before: Federation, edit rng: random.Rng) -> Roster {
+  var next = copy given
+  for id, holder in before.accounts {
+    supply = holder.ledger.supply - holder.ledger.held + rng.between(-2, 1)
+    if 0 < supply < next.members[id].supply and rng.below(2) == 0 { next.make_founder(id, supply) }
+  }
+
+  next
+}
+
+// Those that carried units lead to, from an endorsement that carries some and that `next` lowers.
+fn downstream(before: Federation, next: Roster) -> Set<AccountId> {
+  ids = before.roster.ids()
+  cut_off = ids.filter(to => ids.any(from => {
+    before.carried(from, to) > 0 and next.capacity(from, to) < before.roster.capacity(from, to)
+  }))
+
+  graph.reachable(cut_off, from => ids.filter(to => before.carried(from, to) > 0))
+}
+
+// The roster without the endorsements of, or by, any other editors than these.
+fn among(given: Roster, editors: [AccountId]) -> Roster {
+  var smaller = copy given
+  for from, member in given.members {
+    for to, _ in member.endorses {
+      if [from, to].any(id => given.members[id].supply == 0 and not editors.has(id)) {
+        smaller.apply(:withdraw(from, to))
+      }
+    }
+  }
+
+  smaller
+}
+
+// Fails as soon as a run or a step has made more transfers than it's allowed.
+fn count_transfer(edit allowed: Int, event: Event) {
+  if event is :posted(_, _, :push(_) | :give_back(_) | :refuse(_)) { allowed -= 1 }
+  expect allowed >= 0
+}
+
+// As many are recognized as any routing allows, and every unit is with an editor who uses it or
+// back with a founder.
+fn expect_settled_on(given: Roster, state: Federation) {
+  expect state.recognized().size == most_recognizable(given)
+  expect state.accounts.sum(holder => holder.ledger.held) == given.total_supply()
+  expect state.accounts.all(holder => 0 <= holder.ledger.held <= max(holder.ledger.supply, 1))
+}
+
+// Runs.
 
 test "as many editors are recognized as any routing allows, whatever fails" (
   shape: Shape,
   seed: Int,
 ) {
   given = random_roster(shape, seed)
-  state = settle(given, random_faults(seed))
-  expect recognized_count(state) == most_recognizable(given)
-
-  // Every unit has come to rest, with an editor who uses it or back with a founder.
-  expect state.accounts.sum(holder => holder.ledger.held) == given.total_supply()
-  expect state.accounts.all(holder => holder.ledger.held <= max(holder.ledger.supply, 1))
+  expect_settled_on(given, settle(given, random_faults(seed)))
 }
 
 test "a unit is rerouted to make way for one that has no other route" {
@@ -42,16 +102,7 @@ test "the longest possible route is found" {
   }
 
   state = settle(roster_file.parse(text), random_faults(length))
-  expect recognized_count(state) == length and state.accounts[0].ledger.held == spare
-}
-
-fn ring(units: Int) -> Roster {
-  roster_file.parse("""
-    founder ada@en {units}
-    endorse ada@en bob@de {units}
-    endorse bob@de cyd@fr {units}
-    endorse cyd@fr ada@en {units}
-    """)
+  expect state.recognized().size == length and state.accounts[0].ledger.held == spare
 }
 
 test "the worst networks still settle" {
@@ -61,27 +112,21 @@ test "the worst networks still settle" {
     Faults { delay: 1000 },
     Faults { restarts: 1000 },
   )
-  expect recognized_count(settle(ring(3), faults)) == 2
+  expect settle(ring(3), faults).recognized().size == 2
 }
 
 expect settle(ring(1 << 56)).accounts[0].ledger.held == (1 << 56) - 2
 expect settle(Roster.new(), Faults { restarts: 3 }).accounts.is_empty()
 
-fn totals_of(faults: Faults) -> Totals {
-  var run = Simulation.new(ring(3), faults)
-  run.run((_, _) => {})
-  run.totals
-}
-
 test "faults happen when they're asked for, and a seed repeats them" {
-  perfect = totals_of(Faults {})
+  perfect = finished_run(ring(3), Faults {}).totals
   expect perfect == Totals { posted: perfect.posted }
 
   faults = Faults { seed: 7, loss: 50, duplicates: 50, restarts: 4 }
-  totals = totals_of(faults)
+  totals = finished_run(ring(3), faults).totals
   expect totals.lost > 0 and totals.duplicated > 0 and totals.restarts == 4
-  expect totals_of(faults) == totals
-  expect totals_of(Faults { ..faults, seed: 8 }) != totals
+  expect finished_run(ring(3), faults).totals == totals
+  expect finished_run(ring(3), Faults { ..faults, seed: 8 }).totals != totals
 }
 
 test "the events tell of each recognition once, and of every crash" (shape: Shape, seed: Int) {
@@ -106,8 +151,6 @@ test "the events tell of each recognition once, and of every crash" (shape: Shap
   expect announced.sorted() == given.ids().filter(id => run.state().accounts[id].is_recognized())
   expect down.is_empty() and run.totals.restarts == faults.restarts
 }
-
-const storm: Str = embed "../test/storm.txt"
 
 test "duplicates don't set off a storm of confirmations" {
   faults = Faults { seed: 519, loss: 10, duplicates: 67, restarts: 5 }
@@ -151,40 +194,23 @@ test "every message takes a round at least, and just one within a community" (
   }
 }
 
-fn started(given: Roster, faults: Faults) -> Simulation {
-  var run = Simulation.new(given, faults)
-  run.run((_, _) => {})
-  run
-}
+// Steps.
 
 test "after each step, as many are recognized as any routing allows" (shape: Shape, seed: Int) {
   (given, faults) = (random_roster(shape, seed), random_faults(seed))
-  var run = started(given, faults)
+  var run = finished_run(given, faults)
   for at, next in random_history(given, seed) {
     run.follow("next", next, (_, _) => {})
-    state = run.state()
-    expect recognized_count(state) == most_recognizable(next)
-    expect state.accounts.sum(holder => holder.ledger.held) == next.total_supply()
-    expect state.accounts.all(holder => holder.ledger.held <= max(holder.ledger.supply, 1))
+    expect_settled_on(next, run.state())
     expect run.totals.restarts == (at + 2) * faults.restarts
   }
 }
 
 test "a step can bring the first accounts" {
-  var run = started(Roster.new(), Faults { restarts: 3 })
+  var run = finished_run(Roster.new(), Faults { restarts: 3 })
   run.follow("empty", Roster.new(), (_, _) => {})
   run.follow("first", roster_file.parse("endorse ada@en bob@de 1"), (_, _) => {})
   expect run.nodes.size == 2 and run.totals.restarts == 3
-}
-
-// Those that carried units lead to, from an endorsement that carries some and that `next` lowers.
-fn downstream(before: Federation, next: Roster) -> Set<AccountId> {
-  ids = before.roster.ids()
-  cut_off = ids.filter(to => ids.any(from => {
-    before.carried(from, to) > 0 and next.capacity(from, to) < before.roster.capacity(from, to)
-  }))
-
-  graph.reachable(cut_off, from => ids.filter(to => before.carried(from, to) > 0))
 }
 
 test "only editors whose units a step took away lose recognition, even for a moment" (
@@ -192,7 +218,7 @@ test "only editors whose units a step took away lose recognition, even for a mom
   seed: Int,
 ) {
   given = random_roster(shape, seed)
-  var run = started(given, random_faults(seed))
+  var run = finished_run(given, random_faults(seed))
   for next in random_history(given, seed) {
     at_risk = downstream(run.state(), next)
     var announced = Set.of(run.state().recognized())
@@ -216,7 +242,7 @@ test "units that only went around a ring are written off" {
   var next = copy given, written_off = 0
   next.apply(:withdraw(0, 1))
   for seed in 0..10 {
-    var run = started(given, random_faults(seed))
+    var run = finished_run(given, random_faults(seed))
     circling = run.state().carried(3, 1)
     var debts = List<Event>()
     run.follow("next", next, (_, event) => if event is :written_off(_, _, _) { debts.push(event) })
@@ -236,23 +262,9 @@ test "units that only went around a ring are written off" {
   expect written_off > 0
 }
 
-// The roster without the endorsements of, or by, any other editors than these.
-fn among(given: Roster, editors: [AccountId]) -> Roster {
-  var smaller = copy given
-  for from, member in given.members {
-    for to, _ in member.endorses {
-      if [from, to].any(id => given.members[id].supply == 0 and not editors.has(id)) {
-        smaller.apply(:withdraw(from, to))
-      }
-    }
-  }
-
-  smaller
-}
-
 test "those who were recognized come first" (shape: Shape, seed: Int) {
   given = random_roster(shape, seed)
-  var run = started(given, random_faults(seed))
+  var run = finished_run(given, random_faults(seed))
   for next in random_history(given, seed) {
     earlier = run.state().recognized()
     run.follow("next", next, (_, _) => {})
@@ -268,7 +280,7 @@ test "a unit goes the long way to its old holder, and not to a newcomer who's ne
     endorse bob@de cyd@fr 1
     endorse ada@en dov@es 1
     """)
-  var next = copy given, run = started(given, random_faults(each(0..20)))
+  var next = copy given, run = finished_run(given, random_faults(each(0..20)))
   changes: List<Change> = [
     :join("eve", "en"),
     :withdraw(0, 3),
@@ -284,7 +296,7 @@ test "a unit goes the long way to its old holder, and not to a newcomer who's ne
 
 test "units pass only through founders and recognized editors" (shape: Shape, seed: Int) {
   given = random_roster(shape, seed)
-  var run = started(given, random_faults(seed))
+  var run = finished_run(given, random_faults(seed))
   for next in random_history(given, seed) {
     run.follow("next", next, (_, _) => {})
     trusted = among(next, run.state().recognized())
@@ -294,15 +306,24 @@ test "units pass only through founders and recognized editors" (shape: Shape, se
   }
 }
 
-fn with_supply(given: Roster, founder: AccountId, supply: Size) -> Roster {
-  var next = copy given
-  next.make_founder(founder, supply)
-  next
+test "spare units take only a few transfers for each account and endorsement" (seed: Int) {
+  set_time_limit(120s)
+  given = wide_roster(seed)
+  allowed = 40 * given.members.sum(member => 1 + member.endorses.size)
+  var run = Simulation.new(given, random_faults(seed)), in_run = allowed, in_step = allowed
+  run.run((_, event) => count_transfer(edit in_run, event))
+  expect run.state().recognized().size == most_recognizable(given)
+
+  next = random_history(given, seed)[3]
+  run.follow("next", next, (_, event) => count_transfer(edit in_step, event))
+  expect run.state().recognized().size == most_recognizable(next)
 }
+
+// Steps that lower a supply.
 
 test "a lowered supply comes out of the spare units, and can't take one that's in use" {
   given = ring(each(3, 1 << 56))
-  var run = started(given, random_faults(each(0..5)))
+  var run = finished_run(given, random_faults(each(0..5)))
   run.follow("trim", with_supply(given, 0, 2), (_, event) => expect event is not :unrecognized(_))
   expect run.state().accounts.map(holder => holder.ledger.held) == [0, 1, 1]
   expect run.follow("cut", with_supply(given, 0, 1), (_, event) => {
@@ -318,7 +339,7 @@ test "another founder takes over an editor, who is recognized throughout" {
     endorse cyd@fr dov@es 1
     editor eve@ja
     """)
-  var next = with_supply(given, 0, 1), run = started(given, random_faults(each(0..10)))
+  var next = with_supply(given, 0, 1), run = finished_run(given, random_faults(each(0..10)))
 
   // Bea's unit goes by Ada, by Cyd, straight to Dov, or by Eve, who needs one too.
   first = each(0, 2, 3, 4)
@@ -336,7 +357,7 @@ test "a recalled unit goes to a lowered supply before it goes back to its old ho
     endorse bob@de cyd@de 2
     endorse bob@de dov@de 1
     """)
-  var next = with_supply(given, 0, 2), run = started(given, random_faults(each(0..20)))
+  var next = with_supply(given, 0, 2), run = finished_run(given, random_faults(each(0..20)))
   next.apply(:withdraw(1, 3))
   next.endorse(2, 3, 1)
   run.follow("next", next, (_, _) => {})
@@ -352,7 +373,7 @@ test "editors behind a lowered endorsement give way to a lowered supply, the far
     endorse dov@es eve@ja 1
     """)
   supply = each(1, 2)
-  var next = with_supply(given, 0, supply), run = started(given, random_faults(each(0..10)))
+  var next = with_supply(given, 0, supply), run = finished_run(given, random_faults(each(0..10)))
   next.endorse(1, 2, each(2, 3))
   run.follow("next", next, (_, event) => expect event != :unrecognized(1))
   expect run.state().recognized() == if supply == 1 { [1] } else { [1, 2] }
@@ -366,7 +387,7 @@ test "a founder's editors give way if a recall takes the spare units that a lowe
     endorse ada@en cyd@fr 2
     endorse cyd@fr dov@es 1
     """)
-  var next = copy given, run = started(given, random_faults(each(0..10)))
+  var next = copy given, run = finished_run(given, random_faults(each(0..10)))
   run.follow("raise", with_supply(given, 0, 2), (_, _) => {})
   expect run.state().carried(1, 0) == 1 and run.state().accounts[0].ledger.held == 1
 
@@ -376,23 +397,12 @@ test "a founder's editors give way if a recall takes the spare units that a lowe
   expect run.state().recognized() == [2]
 }
 
-// Gives some founders a supply that's near what they have out, and so is often too low.
-fn with_tight_supplies(given: Roster, before: Federation, edit rng: random.Rng) -> Roster {
-  var next = copy given
-  for id, holder in before.accounts {
-    supply = holder.ledger.supply - holder.ledger.held + rng.between(-2, 1)
-    if 0 < supply < next.members[id].supply and rng.below(2) == 0 { next.make_founder(id, supply) }
-  }
-
-  next
-}
-
 test "a lowering keeps every rule, and isn't refused if the protected editors fit by themselves" (
   shape: Shape,
   seed: Int,
 ) {
   (given, faults) = (random_roster(shape, seed), random_faults(seed))
-  var run = started(given, faults), rng = random.stream(seed, 4)
+  var run = finished_run(given, faults), rng = rng_for(:tight_supplies, seed)
   for drawn in random_history(given, seed) {
     before = copy run
     next = with_tight_supplies(drawn, before.state(), edit rng)
@@ -409,31 +419,10 @@ test "a lowering keeps every rule, and isn't refused if the protected editors fi
     }
 
     state = run.state()
-    expect recognized_count(state) == most_recognizable(next)
-    expect recognized_count(state) == most_recognizable(among(next, state.recognized()))
+    expect_settled_on(next, state)
+    expect state.recognized().size == most_recognizable(among(next, state.recognized()))
     expect state.recognized().count(id => earlier.has(id))
       >= most_recognizable(among(next, earlier))
-    expect state.accounts.sum(holder => holder.ledger.held) == next.total_supply()
-    expect state.accounts.all(holder => 0 <= holder.ledger.held <= max(holder.ledger.supply, 1))
     expect run.totals.restarts == before.totals.restarts + faults.restarts
   }
-}
-
-// Fails as soon as a run or a step has made more transfers than it's allowed.
-fn count_transfer(edit allowed: Int, event: Event) {
-  if event is :posted(_, _, :push(_) | :give_back(_) | :refuse(_)) { allowed -= 1 }
-  expect allowed >= 0
-}
-
-test "spare units take only a few transfers for each account and endorsement" (seed: Int) {
-  set_time_limit(120s)
-  given = wide_roster(seed)
-  allowed = 40 * given.members.sum(member => 1 + member.endorses.size)
-  var run = Simulation.new(given, random_faults(seed)), in_run = allowed, in_step = allowed
-  run.run((_, event) => count_transfer(edit in_run, event))
-  expect recognized_count(run.state()) == most_recognizable(given)
-
-  next = random_history(given, seed)[3]
-  run.follow("next", next, (_, event) => count_transfer(edit in_step, event))
-  expect recognized_count(run.state()) == most_recognizable(next)
 }

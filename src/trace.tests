@@ -23,7 +23,7 @@ fn difference(earlier: Roster, later: Roster) -> Text {
   var lines = later.ids().map(id => "editor {later.address(id)}\n").join("")
   for from, member in later.members {
     was = earlier.members.get(from) else roster.Member { name: "", community: "" }
-    if member.supply > was.supply { lines += "founder {later.address(from)} {member.supply}\n" }
+    if member.supply != was.supply { lines += "founder {later.address(from)} {member.supply}\n" }
     for to in later.ids().filter(to => member.capacity(to) != was.capacity(to)) {
       ends = "{later.address(from)} {later.address(to)}"
       lines += if member.capacity(to) == 0 {
@@ -36,6 +36,9 @@ fn difference(earlier: Roster, later: Roster) -> Text {
 
   lines
 }
+
+expect difference(roster_file.parse("founder a@x 2"), roster_file.parse("founder a@x 1"))
+  == "editor a@x\nfounder a@x 1\n"
 
 test "a trace shows each step before the outcome" with scenarios {
   input = "founder ada@en 1\nendorse ada@en bob@de 5\nendorse bob@de cyd@de 5"
