@@ -1,10 +1,7 @@
 #!/bin/sh
 # Runs the built program on large rosters.
 set -e
-
-expect_line() {
-  grep -qxF -- "$1" out || { echo "expected '$1', but the output ends:"; tail -n 2 out; exit 1; }
-}
+. "$(dirname "$0")/helpers.sh"
 
 # A huge crowd gains only what its one endorsement carries.
 "$PROGRAM" invent --founders 1 --editors 0 --fakes 100000 --careless 3 > crowd

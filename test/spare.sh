@@ -1,13 +1,7 @@
 #!/bin/sh
 # Having units to spare is ordinary, so it mustn't make a large roster take minutes.
 set -e
-
-expect_line() {
-  line=$1
-  shift
-  timeout 60 "$PROGRAM" "$@" > out || { echo "$*: no outcome within a minute"; exit 1; }
-  grep -qxF -- "$line" out || { echo "$*: expected '$line', but got:"; tail -n 2 out; exit 1; }
-}
+. "$(dirname "$0")/helpers.sh"
 
 star() {
   awk -v supply="$1" 'BEGIN {
@@ -18,9 +12,11 @@ star() {
 
 star 20000
 printf 'step a\nwithdraw f@en e0@c0\n' > changes
-expect_line 'Units: 20,000 supplied, 19,999 used, 1 left with founders' follow star changes
+run_within_a_minute follow star changes
+expect_line 'Units: 20,000 supplied, 19,999 used, 1 left with founders'
 star 100000
-expect_line 'Units: 100,000 supplied, 20,000 used, 80,000 left with founders' run star
+run_within_a_minute run star
+expect_line 'Units: 100,000 supplied, 20,000 used, 80,000 left with founders'
 
 # Each editor endorses seven others, and nobody endorses the last.
 awk 'BEGIN {
@@ -30,7 +26,9 @@ awk 'BEGIN {
     if (to != i) printf "endorse e%d@c%d e%d@c%d 10000\n", i, i % 5, to, to % 5
   }
 }' > web
-expect_line 'Units: 10,001 supplied, 10,000 used, 1 left with founders' run web
+run_within_a_minute run web
+expect_line 'Units: 10,001 supplied, 10,000 used, 1 left with founders'
 
 "$PROGRAM" invent --editors 6000 --fakes 6000 > invented
-expect_line 'Units: 12,000 supplied, 5,981 used, 6,019 left with founders' run invented
+run_within_a_minute run invented
+expect_line 'Units: 12,000 supplied, 5,981 used, 6,019 left with founders'
