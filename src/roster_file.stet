@@ -31,16 +31,20 @@ pub data BadLine { number: Int, problem: Problem }
 
 pub fn BadLine.text(self) -> Text { "line {@number}: {@problem.message}" }
 
-type Reader {
+// A roster as the lines so far leave it, and the way to find its accounts.
+type Directory {
   roster: Roster = Roster.new(),
   ids: Map<Text, AccountId> = Map(),  // By how each account's address looks.
-  total_supply: Size = 0,
 }
 
+data Lookup { id: AccountId, is_new: Bool }
+
+type RosterReader { known: Directory = Directory {}, total_supply: Size = 0 }
+
 pub fn parse(contents: [u8]) -> Roster {
-  var reader = Reader {}
+  var reader = RosterReader {}
   for_each_line(contents, (_, words) => reader.read_line(words))
-  reader.roster
+  reader.known.roster
 }
 
 pub fn format(roster: Roster) -> Text {
@@ -75,43 +79,47 @@ fn for_each_line(contents: [u8], handle: fn(Int, [Str]) fails Problem | BadLine)
   }
 }
 
-fn Reader.read_line(edit self, words: [Str]) {
+fn RosterReader.read_line(edit self, words: [Str]) {
   match words {
-    ["editor", address] => _ = @account(address)
+    ["editor", address] => _ = @known.find_or_add(address)
     ["founder", address, units] => @read_founder(address, parse_units(units))
     ["endorse", from, to, units] => @read_endorsement(from, to, parse_units(units))
     else => fail Problem.unknown_line
   }
 }
 
-fn Reader.read_founder(edit self, address: Str, supply: Size) {
-  founder = @account(address)
-  if @roster.members[founder].is_founder() { fail Problem.repeated_founder }
+fn RosterReader.read_founder(edit self, address: Str, supply: Size) {
+  founder = @known.find_or_add(address).id
+  if @known.roster.members[founder].is_founder() { fail Problem.repeated_founder }
   @total_supply = Size.of(@total_supply + supply) else fail Problem.too_much_supply
-  @roster.make_founder(founder, supply)
+  @known.roster.make_founder(founder, supply)
 }
 
-fn Reader.read_endorsement(edit self, endorser: Str, endorsed: Str, capacity: Size) {
-  from = @account(endorser)
-  to = @account(endorsed)
+fn RosterReader.read_endorsement(edit self, endorser: Str, endorsed: Str, capacity: Size) {
+  from = @known.find_or_add(endorser).id
+  to = @known.find_or_add(endorsed).id
   if from == to { fail Problem.self_endorsement }
-  if @roster.capacity(from, to) > 0 { fail Problem.repeated_endorsement }
-  @roster.endorse(from, to, capacity)
+  if @known.roster.capacity(from, to) > 0 { fail Problem.repeated_endorsement }
+  @known.roster.endorse(from, to, capacity)
 }
 
-// Finds an account, or adds it if this is its first mention.
-fn Reader.account(edit self, address: Str) -> AccountId {
+fn Directory.of(take roster: Roster) -> Directory {
+  ids = Map.of(roster.ids(), id => (appearance(roster.address(id)), id))
+  Directory { roster, ids }
+}
+
+fn Directory.find_or_add(edit self, address: Str) -> Lookup {
   look = appearance(address)
-  if @ids.get(look) is some(known) {
-    if @roster.address(known) != address { fail Problem.look_alike }
-    return known
+  if @ids.get(look) is some(id) {
+    if @roster.address(id) != address { fail Problem.look_alike }
+    return Lookup { id, is_new: false }
   }
 
   (name, some(community)) = address.cut('@') else fail Problem.bad_account
   if not (is_name(name) and is_name(community)) { fail Problem.bad_account }
   id = @roster.add(name, community)
   @ids[look] = id
-  id
+  Lookup { id, is_new: true }
 }
 
 // Addresses with the same appearance couldn't be told apart in the outcome.
