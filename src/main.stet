@@ -2,11 +2,13 @@
 import cli
 import io
 import system
+import ./event { Event }
+import ./history { History }
 import ./invent { Plan, invent }
 import ./report
-import ./roster { Roster, Step }
-import ./roster_file { BadLine }
-import ./simulation { Delay, Faults, Overdrawn, Percent, Simulation }
+import ./roster { Roster }
+import ./roster_file { BadFile }
+import ./simulation { Delay, Faults, Percent, Simulation }
 
 // Recognizes editors by passing limited trust along endorsements.
 type Command =
@@ -35,31 +37,34 @@ fn RunOptions.faults(self) -> Faults {
 
 fn read(file: cli.FileOrDash) -> List<u8> { io.reader_or_stdin(file.path()).read_all() }
 
+fn name_of(file: cli.FileOrDash) -> Text {
+  if file.path() is none { "standard input" } else { file.text() }
+}
+
+// Gives `simulate` a way to tell of events, which are printed if the options ask for a trace.
+fn with_trace<E>(
+  options: RunOptions,
+  names: Roster,
+  print: fn([u8]) fails io.Error,
+  simulate: fn(fn(Int, Event) fails io.Error) fails E,
+) {
+  simulate((round, event) => if options.trace { print(report.trace_line(names, round, event)) })
+  if options.trace { print("\n") }
+}
+
 fn run(file: cli.FileOrDash, options: RunOptions) {
   // The outcome is that of the roster that was read.
   claim before report.outcome(finished) {
     last roster_file.parse returned parsed and identical(finished.roster, parsed)
   }
 
-  given = roster_file.parse(read(file))
+  contents = read(file)
+  given = roster_file.parse(contents) catch line { fail BadFile { name: none, lines: [line] } }
   var network = Simulation.new(given, options.faults())
   io.with_stdout(print => {
-    network.run((round, event) => {
-      if options.trace { print(report.trace_line(given, round, event)) }
-    })
-
-    if options.trace { print("\n") }
+    with_trace(options, given, print, watch => network.run(watch))
     print(report.outcome(network.state()) + report.network(network))
   })
-}
-
-type BadFile { name: Text, lines: List<BadLine> }
-
-// The lines of a step's lowerings that the nodes couldn't carry out, in the file's order.
-type Unmet { numbers: List<Int> }
-
-fn bad_file(file: cli.FileOrDash, take lines: List<BadLine>) -> BadFile {
-  BadFile { name: if file.path() is none { "standard input" } else { file.text() }, lines }
 }
 
 fn follow(roster: cli.FileOrDash, changes: cli.FileOrDash, options: RunOptions) {
@@ -68,63 +73,34 @@ fn follow(roster: cli.FileOrDash, changes: cli.FileOrDash, options: RunOptions) 
   }
 
   (roster_text, changes_text) = (read(roster), read(changes))
-  given = roster_file.parse(roster_text) catch line { fail bad_file(roster, [line]) }
+  given = roster_file.parse(roster_text) catch line {
+    fail BadFile { name: name_of(roster), lines: [line] }
+  }
+
   steps = roster_file.parse_changes(given, changes_text) catch line {
-    fail bad_file(changes, [line])
+    fail BadFile { name: name_of(changes), lines: [line] }
   }
 
-  last_lowering = steps.find_last_where(step => not step.lowerings.is_empty())
-  {
-    // Only the nodes can tell if a lowering is refused, and by then a trace would have begun. It
-    // can be too long to hold, so those steps are rehearsed, with the same faults.
-    if options.trace and last_lowering is some(last) {
-      play(given, steps[..=last], RunOptions { ..options, trace: false }, _ => {})
-    }
+  // A refusal prints nothing. But only the nodes can tell if a lowering is refused, and by then a
+  // trace would have begun, which can be too long to hold.
+  history = History { file_name: name_of(changes), steps }
+  if options.trace { history.rehearse(given, options.faults()) }
 
-    io.with_stdout(print => play(given, steps, options, print))
-  } catch Unmet { numbers } {
-    fail bad_file(changes, numbers.map(number => BadLine { number, problem: :supply_in_use }))
-  }
-}
-
-fn play(given: Roster, steps: [Step], options: RunOptions, print: fn([u8]) fails io.Error) {
-  var standing = copy given, network = Simulation.new(given, options.faults())
-  network.run((round, event) => {
-    if options.trace { print(report.trace_line(standing, round, event)) }
+  names = history.final_roster(given)
+  var network = Simulation.new(given, options.faults()), summary = ""
+  io.with_stdout(print => {
+    with_trace(options, names, print, watch => { summary = history.play(edit network, watch) })
+    print("{summary}\n{report.outcome(network.state())}")
+    if options.trace { print(report.network(network)) }
   })
-
-  var summary = report.start(network.state())
-  for step in steps {
-    earlier = network.state().recognized()
-    for change in step.changes { standing.apply(change) }
-    network.follow(step.name, standing, (round, event) => {
-      if options.trace { print(report.trace_line(standing, round, event)) }
-    }) catch Overdrawn { founders } {
-      numbers = founders.map(founder => {
-        step.lowerings.get(founder) else panic("only a lowering overdraws a founder")
-      })
-
-      fail Unmet { numbers: numbers.sorted() }
-    }
-
-    summary += report.step(step.name, earlier, network.state())
-  }
-
-  if options.trace { print("\n") }
-  print("{summary}\n{report.outcome(network.state())}")
-  if options.trace { print(report.network(network)) }
 }
 
 fn main() -> u8 {
   command = cli.read<Command>("vouch") catch e { return cli.report(e) }
   perform(command) catch e {
     return match e {
-      BadLine(bad) => io.report(1, "vouch: {system.unquoted_line(bad.text())}")
       BadFile(bad) => {
-        for line in bad.lines {
-          Log.line("vouch: {system.unquoted_line("{bad.name}: {line.text()}")}")
-        }
-
+        for message in bad.messages() { Log.line("vouch: {system.unquoted_line(message)}") }
         1
       }
       cli.Error(usage) => cli.report(usage)

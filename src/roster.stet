@@ -53,6 +53,10 @@ pub data Step {
   lowerings: Map<AccountId, Int> = Map(),  // The line on which each founder lowers its supply.
 }
 
+pub fn Roster.apply_step(edit self, step: Step) {
+  for change in step.changes { @apply(change) }
+}
+
 pub fn Roster.apply(edit self, change: Change) {
   match change {
     :join(name, community) => _ = @add(name, community)

@@ -29,7 +29,13 @@ pub table Problem      | message: Str {
 
 pub data BadLine { number: Int, problem: Problem }
 
-pub fn BadLine.text(self) -> Text { "line {@number}: {@problem.message}" }
+// A file that's refused. It needs no name if the command reads only one.
+pub data BadFile { name: Text?, lines: List<BadLine> }
+
+pub fn BadFile.messages(self) -> List<Text> {
+  prefix = if @name is some(name) { "{name}: " } else { "" }
+  @lines.map(line => "{prefix}line {line.number}: {line.problem.message}")
+}
 
 // A roster as the lines so far leave it, and the way to find its accounts.
 type Directory {
