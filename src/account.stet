@@ -7,8 +7,8 @@
 // more than one step above a neighbor that it has room to send to. So when a founder has risen
 // higher than any route is long, nobody in need is within its reach, and it takes its units back.
 //
-// Getting there a step at a time is slow. But no route can cross a height that no account has, so
-// when the simulation announces one, all who are above it go straight to the ceiling.
+// Getting there a step at a time is slow. So when the simulation announces a cutoff, all who are
+// beyond it go straight to the ceiling.
 part recall, ordinary_recall, total_recall
 
 import ./ledger { Ledger, Link }
@@ -34,6 +34,13 @@ pub type Stage =
   | covering   // Spare units go only to and through founders and those who still are recognized.
   | restoring  // Spare units go only to and through founders and those who were recognized.
   | open       // Spare units go to anyone in need.
+
+// A fact about the whole network, which tells some accounts that nobody in need is within reach.
+pub type Cutoff =
+  | nobody_in_need
+  // No account has this height. Those in need are at height 0, and a route goes down by at most a
+  // step at a time, so none leads to them from above it.
+  | empty_height(Size)
 
 pub type Action =
   | push(units: Size)       // Sends units along an endorsement.
@@ -108,6 +115,8 @@ pub type Account {
   claim if @stage is :recalling(_) { @height == 0 } else { @recalls.is_empty() }
 
 // An editor who's waiting stands above everyone, and so refuses any unit, and isn't offered more.
+// Others only rise to a few times the number of accounts, so any far greater number would do. This
+// is half of the largest Size, which leaves room to work out the height that's one step above it.
 const waiting_height = 1 << 55
 
 // A height that no account reaches while it has a route to an editor in need. The shortest route
@@ -182,12 +191,25 @@ fn Account.own_use(self) -> Size {
 // True of an editor who would take a unit, and of an overdrawn founder.
 pub fn Account.is_in_need(self) -> Bool { @ledger.held < @own_use() and not @is_waiting }
 
-// True if it has yet to reach the ceiling, though no route leads from its height to anyone in need.
-pub fn Account.is_stranded_by(self, cutoff: Size) -> Bool { cutoff <= @height < @ceiling }
+// True if the cutoff is right about this account.
+pub spec fn Account.agrees_with(self, cutoff: Cutoff) -> Bool {
+  match cutoff {
+    :nobody_in_need => not @is_in_need()
+    :empty_height(height) => @height != height
+  }
+}
+
+// True if it has yet to reach the ceiling, though no route leads from it to anyone in need.
+pub fn Account.is_stranded_by(self, cutoff: Cutoff) -> Bool {
+  @height < @ceiling and match cutoff {
+    :nobody_in_need => true
+    :empty_height(height) => @height > height
+  }
+}
 
 // Every account has to hear this together, but statements may be in flight.
-pub fn Account.hear_cutoff(edit self, cutoff: Size) {
-  proved require @stage is not :recalling(_), cutoff > 0 or not @is_in_need()
+pub fn Account.hear_cutoff(edit self, cutoff: Cutoff) {
+  proved require @stage is not :recalling(_), @agrees_with(cutoff)
   claim identical(self, Account { ..old self, height: @height })
   claim @height == if (old self).is_stranded_by(cutoff) { @ceiling } else { old @height }
 

@@ -1,5 +1,5 @@
 // What happens during a run, for its trace and its totals.
-import ./account { Action }
+import ./account { Action, Cutoff }
 import ./roster { AccountId }
 
 pub type Event =
@@ -9,7 +9,7 @@ pub type Event =
   | recognized(editor: AccountId)
   | unrecognized(editor: AccountId)
   | written_off(from: AccountId, to: AccountId, units: Size)
-  | cutoff(height: Size)
+  | cutoff(Cutoff)
   | crashed(community: Text)
   | restarted(community: Text)
   | step_begins(name: Text)

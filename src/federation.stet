@@ -2,7 +2,7 @@
 // to those, so its claims hold for any order of deliveries, losses, duplicates and restarts.
 part exposure
 
-import ./account { Account, Action, Notice, RecallKind, Stage, Statement }
+import ./account { Account, Action, Cutoff, Notice, RecallKind, Stage, Statement }
 import ./ledger { Link }
 import ./roster { AccountId, Roster }
 
@@ -312,21 +312,22 @@ pub proof fn Federation.quiet_is_at_rest(self) {
   claim @is_at_rest()
 }
 
-// True if no route leads to anyone in need from this height or above. Those in need are at height
-// 0, and a route goes down by at most a step at a time, so it can't pass a height that no account
-// has.
-pub spec fn Federation.is_cutoff(self, height: Size) -> Bool {
-  @stage is not :recalling(_) and every holder in @accounts {
-    if height == 0 { not holder.is_in_need() } else { holder.height != height }
-  }
+// Heights play no part in a recall, so it has no cutoff.
+pub spec fn Federation.is_cutoff(self, cutoff: Cutoff) -> Bool {
+  @stage is not :recalling(_) and every holder in @accounts { holder.agrees_with(cutoff) }
 }
 
-// The lowest such height, if the accounts have anything to learn from it.
-pub fn Federation.find_cutoff(self) -> Size? {
-  claim if result is some(height) { @is_cutoff(height) }
+// The cutoff that strands the most accounts, if it strands any.
+pub fn Federation.find_cutoff(self) -> Cutoff? {
+  claim if result is some(cutoff) { @is_cutoff(cutoff) }
 
   if @stage is :recalling(_) { return none }
-  cutoff = if @accounts.any(holder => holder.is_in_need()) { @lowest_empty_height() } else { 0 }
+  cutoff: Cutoff = if @accounts.any(holder => holder.is_in_need()) {
+    :empty_height(@lowest_empty_height())
+  } else {
+    :nobody_in_need
+  }
+
   if @accounts.any(holder => holder.is_stranded_by(cutoff)) { cutoff } else { none }
 }
 
@@ -339,12 +340,12 @@ fn Federation.lowest_empty_height(self) -> Size {
   height
 }
 
-// Tells every account the height, and nothing else.
-pub fn Federation.announce_cutoff(edit self, height: Size) {
-  proved require @is_cutoff(height)
+// Tells every account the cutoff, and nothing else.
+pub fn Federation.announce_cutoff(edit self, cutoff: Cutoff) {
+  proved require @is_cutoff(cutoff)
   claim @follows(old self)
 
-  for edit holder in @accounts { holder.hear_cutoff(height) }
+  for edit holder in @accounts { holder.hear_cutoff(cutoff) }
 }
 
 // Starts or restarts an account.

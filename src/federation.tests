@@ -43,8 +43,8 @@ test "an empty height sends only those above it to the ceiling, though a unit is
   }
 
   expect federation.accounts.map(holder => holder.height) == [3, 4, 1, 0]
-  expect federation.find_cutoff() == 2
-  federation.announce_cutoff(2)
+  expect federation.find_cutoff() == :empty_height(2)
+  federation.announce_cutoff(:empty_height(2))
   expect federation.accounts.map(holder => holder.height) == [4, 4, 1, 0]
   expect federation.find_cutoff() is none and federation.in_transit(2, 3) == 1
 }

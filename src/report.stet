@@ -64,8 +64,8 @@ pub fn trace_line(roster: Roster, round: Int, event: Event) -> Text {
     :unrecognized(editor) => "{roster.address(editor)} loses recognition"
     :written_off(from, to, count) =>
       "a debt of {count} that went around a ring is written off: {route(roster, [from, to])}"
-    :cutoff(0) => "the nodes are told that nobody is in need"
-    :cutoff(height) => "the nodes are told that no account is at height {height}"
+    :cutoff(:nobody_in_need) => "the nodes are told that nobody is in need"
+    :cutoff(:empty_height(height)) => "the nodes are told that no account is at height {height}"
     :crashed(community) => "node {community} crashes"
     :restarted(community) => "node {community} restarts"
     :step_begins(name) => "step {name} begins"

@@ -35,8 +35,8 @@ test "each kind of event has its line in the trace" {
     :posted(0, 1, :recall(2)),
     :unrecognized(1),
     :written_off(1, 0, 4),
-    :cutoff(0),
-    :cutoff(3),
+    :cutoff(:nobody_in_need),
+    :cutoff(:empty_height(3)),
   ]
   expect events.map(event => trace_line(given, 7, event)).join("") == """
     round 7: ada@en pushes 3 to bob@de

@@ -39,7 +39,7 @@ pub type Simulation {
   rng: random.Rng,
   crashes_left: Size,
   has_started: Bool = false,
-  next_survey: Int = 0,  // How many messages will have been posted when it next looks for a cutoff.
+  next_cutoff_search: Int = 0,  // How many messages will have been posted by then.
   down: List<Size> = [],  // The positions of the nodes that have crashed and not yet restarted.
 }
   // Each community has one node, which is given the statements for its accounts.
@@ -209,7 +209,7 @@ fn Simulation.begin_stage(edit self, roster: Roster, stage: Stage) {
 
   (@nodes, @hosts) = nodes_for(@gate.whole().roster)
   @has_started = false
-  @next_survey = 0
+  @next_cutoff_search = 0
 }
 
 fn Simulation.is_finished(self) -> Bool { not @can_crash() and @is_quiet() }
@@ -247,11 +247,11 @@ fn Simulation.run_round(edit self) -> List<Event> {
 // Looking for one visits every account, so it's done only once for that many messages. It also
 // waits until no node is down, since all have to hear of it together.
 fn Simulation.maybe_announce_a_cutoff(edit self, edit events: List<Event>) {
-  if @totals.posted < @next_survey or not @down.is_empty() { return }
-  @next_survey = @totals.posted + @hosts.size
-  height = @state().find_cutoff() else return
-  @gate.whole().announce_cutoff(height)
-  events.push(:cutoff(height))
+  if @totals.posted < @next_cutoff_search or not @down.is_empty() { return }
+  @next_cutoff_search = @totals.posted + @hosts.size
+  cutoff = @state().find_cutoff() else return
+  @gate.whole().announce_cutoff(cutoff)
+  events.push(:cutoff(cutoff))
 }
 
 fn Simulation.maybe_crash_a_node(edit self, edit events: List<Event>) {
