@@ -30,9 +30,9 @@ proof fn no_routing_restores_more(state: Federation, rival: [Recognition]) {
   claim rival.size <= state.accounts.count(holder => holder.is_recognized())
 
   spec ids = guarantees.everyone(state)
-  cut_off_group_gains_nothing(state, rival)
+  excluded_side_gains_nothing(state, rival)
   prove every id in ids {
-    ends_at(rival, id) <= Int(is_recognized(state, id)) + gain_if_cut_off(state, rival, id)
+    ends_at(rival, id) <= Int(is_recognized(state, id)) + gain_on_excluded_side(state, rival, id)
   } by {
     extra_recognition_is_a_gain(state, rival, id)
   }
@@ -40,7 +40,7 @@ proof fn no_routing_restores_more(state: Federation, rival: [Recognition]) {
   sum_le(
     ids,
     id => ends_at(rival, id),
-    id => Int(is_recognized(state, id)) + gain_if_cut_off(state, rival, id),
+    id => Int(is_recognized(state, id)) + gain_on_excluded_side(state, rival, id),
   )
   each_chain_ends_once(rival, state.accounts.size)
   prove ids.count(id => is_recognized(state, id))
@@ -67,16 +67,16 @@ spec fn gain(state: Federation, rival: [Recognition], id: Int) -> Int {
     .sum(peer => moved(state, rival, peer, id) - moved(state, rival, id, peer))
 }
 
-spec fn gain_if_cut_off(state: Federation, rival: [Recognition], id: Int) -> Int {
-  if guarantees.is_cut_off(state, id) { gain(state, rival, id) } else { 0 }
+spec fn gain_on_excluded_side(state: Federation, rival: [Recognition], id: Int) -> Int {
+  if guarantees.is_on_excluded_side(state, id) { gain(state, rival, id) } else { 0 }
 }
 
-proof fn cut_off_group_gains_nothing(state: Federation, rival: [Recognition]) {
+proof fn excluded_side_gains_nothing(state: Federation, rival: [Recognition]) {
   require state.is_at_rest(), fit_together(state.roster, rival), avoids_the_waiting(state, rival)
   require guarantees.supplies_suffice(state)
-  claim guarantees.everyone(state).sum(id => gain_if_cut_off(state, rival, id)) <= 0
+  claim guarantees.everyone(state).sum(id => gain_on_excluded_side(state, rival, id)) <= 0
 
-  guarantees.excluded_are_cut_off(state)
+  guarantees.excluded_side_is_closed(state)
   prove every from in guarantees.everyone(state) {
     every to in guarantees.everyone(state) {
       if guarantees.is_waiting(state, to) { moved(state, rival, from, to) == 0 }
@@ -87,7 +87,7 @@ proof fn cut_off_group_gains_nothing(state: Federation, rival: [Recognition]) {
 
   sums.closed_group_gains_nothing(
     guarantees.everyone(state),
-    id => guarantees.is_cut_off(state, id),
+    id => guarantees.is_on_excluded_side(state, id),
     (from, to) => moved(state, rival, from, to),
     id => gain(state, rival, id),
   )
@@ -103,9 +103,10 @@ proof fn extra_recognition_is_a_gain(state: Federation, rival: [Recognition], id
   require rival.all_distinct(found => found.editor),
     fit_together(state.roster, rival),
     avoids_the_waiting(state, rival)
-  claim ends_at(rival, id) <= Int(is_recognized(state, id)) + gain_if_cut_off(state, rival, id)
+  claim ends_at(rival, id)
+    <= Int(is_recognized(state, id)) + gain_on_excluded_side(state, rival, id)
 
-  guarantees.excluded_are_cut_off(state)
+  guarantees.excluded_side_is_closed(state)
   gain_is_change_in_holdings(state, rival, id)
   distinct_chains_end_apart(rival, id)
 }

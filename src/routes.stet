@@ -10,43 +10,51 @@ pub proof fn no_spare_unit_can_reach_the_excluded(state: Federation, route: [Int
   claim not is_excluded(state, route[route.size - 1])
 
   if is_excluded(state, route[route.size - 1]) {
-    gap_divides_spare_from_excluded(state, route[route.size - 1])
+    empty_height_divides_spare_from_excluded(state, route[route.size - 1])
     prove exists(state, route[0]) and everyone(state)[route[0]] == route[0]
-    stays_above_gap(state, route, route.size - 1)
+    stays_above_empty_height(state, route, route.size - 1)
   }
 }
 
 // The excluded editors are all in a group that has no spare unit, and that no more can enter.
-pub proof fn excluded_are_cut_off(state: Federation) {
+pub proof fn excluded_side_is_closed(state: Federation) {
   require state.is_at_rest(), supplies_suffice(state)
   claim every id in everyone(state) {
-    if is_cut_off(state, id) { not has_spare_unit(state, id) } else { not is_excluded(state, id) }
+    if is_on_excluded_side(state, id) {
+      not has_spare_unit(state, id)
+    } else {
+      not is_excluded(state, id)
+    }
   }
 
   claim every from in everyone(state) {
     every to in everyone(state) {
-      is_cut_off(state, from) or not is_cut_off(state, to) or not can_carry_more(state, from, to)
+      is_on_excluded_side(state, from)
+        or not is_on_excluded_side(state, to)
+        or not can_carry_more(state, from, to)
     }
   }
 
   if everyone(state).first_where(id => is_excluded(state, id)) is some(excluded) {
-    gap_divides_spare_from_excluded(state, excluded)
+    empty_height_divides_spare_from_excluded(state, excluded)
     prove every from in everyone(state) {
       every to in everyone(state) {
-        if height(state, from) > gap(state) and can_carry_more(state, from, to) {
-          height(state, to) > gap(state)
+        if height(state, from) > empty_height(state) and can_carry_more(state, from, to) {
+          height(state, to) > empty_height(state)
         }
       }
     } by {
-      no_step_crosses_gap(state, from, to)
+      no_hop_crosses_empty_height(state, from, to)
     }
   }
 }
 
-pub spec fn is_cut_off(state: Federation, id: Int) -> Bool {
+// True of the accounts below the empty height, if anyone is excluded.
+pub spec fn is_on_excluded_side(state: Federation, id: Int) -> Bool {
   opaque
 
-  everyone(state).any(other => is_excluded(state, other)) and height(state, id) < gap(state)
+  everyone(state).any(other => is_excluded(state, other))
+    and height(state, id) < empty_height(state)
 }
 
 // True if the founders supply enough between them, though one may be overdrawn.
@@ -103,7 +111,7 @@ spec fn is_occupied(state: Federation, level: Int) -> Bool {
 }
 
 // The lowest height that no account has.
-spec fn gap(state: Federation) -> Int {
+spec fn empty_height(state: Federation) -> Int {
   opaque
 
   claim result >= 0
@@ -114,45 +122,48 @@ spec fn gap(state: Federation) -> Int {
   range_list(0, limit).find_where(level => not is_occupied(state, level)) else limit
 }
 
-proof fn gap_divides_spare_from_excluded(state: Federation, excluded: Int) {
+proof fn empty_height_divides_spare_from_excluded(state: Federation, excluded: Int) {
   require state.is_at_rest(), supplies_suffice(state), is_excluded(state, excluded)
-  claim not is_occupied(state, gap(state))
-  claim every id in everyone(state) { not is_excluded(state, id) or height(state, id) < gap(state) }
+  claim not is_occupied(state, empty_height(state))
   claim every id in everyone(state) {
-    not has_spare_unit(state, id) or height(state, id) > gap(state)
+    not is_excluded(state, id) or height(state, id) < empty_height(state)
   }
 
-  levels_need_accounts(state, gap(state))
+  claim every id in everyone(state) {
+    not has_spare_unit(state, id) or height(state, id) > empty_height(state)
+  }
+
+  levels_need_accounts(state, empty_height(state))
   prove every id in everyone(state) {
-    if has_spare_unit(state, id) { height(state, id) > gap(state) }
+    if has_spare_unit(state, id) { height(state, id) > empty_height(state) }
   } by {
     spare_units_wait_at_ceiling(state, id)
-    ceiling_is_above_gap(state, id, excluded)
+    ceiling_is_above_empty_height(state, id, excluded)
   }
 }
 
-proof fn stays_above_gap(state: Federation, route: [Int], at: Int) {
-  require state.is_at_rest(), not is_occupied(state, gap(state))
-  require 0 <= at < route.size, height(state, route[0]) > gap(state)
+proof fn stays_above_empty_height(state: Federation, route: [Int], at: Int) {
+  require state.is_at_rest(), not is_occupied(state, empty_height(state))
+  require 0 <= at < route.size, height(state, route[0]) > empty_height(state)
   require every step in 1..route.size { can_carry_more(state, route[step - 1], route[step]) }
-  claim height(state, route[at]) > gap(state)
+  claim height(state, route[at]) > empty_height(state)
   decreases at
 
   if at > 0 {
-    stays_above_gap(state, route, at - 1)
-    no_step_crosses_gap(state, route[at - 1], route[at])
+    stays_above_empty_height(state, route, at - 1)
+    no_hop_crosses_empty_height(state, route[at - 1], route[at])
   }
 }
 
-proof fn no_step_crosses_gap(state: Federation, from: Int, to: Int) {
-  require state.is_at_rest(), not is_occupied(state, gap(state))
-  require height(state, from) > gap(state), can_carry_more(state, from, to)
-  claim height(state, to) > gap(state)
+proof fn no_hop_crosses_empty_height(state: Federation, from: Int, to: Int) {
+  require state.is_at_rest(), not is_occupied(state, empty_height(state))
+  require height(state, from) > empty_height(state), can_carry_more(state, from, to)
+  claim height(state, to) > empty_height(state)
 
   prove exists(state, from) and exists(state, to)
   prove state.link(from, to).room() > 0
 
-  // It's at most a step down, and can't land in the gap.
+  // It's at most a step down, and can't land on the empty height.
   prove height(state, from) <= height(state, to) + 1
   prove everyone(state)[to] == to and is_occupied(state, height(state, to))
 }
@@ -179,12 +190,12 @@ proof fn spare_units_wait_at_ceiling(state: Federation, founder: Int) {
 }
 
 // There are too few accounts to fill every height up to the ceiling.
-proof fn ceiling_is_above_gap(state: Federation, founder: Int, excluded: Int) {
+proof fn ceiling_is_above_empty_height(state: Federation, founder: Int, excluded: Int) {
   require state.is_at_rest(), has_spare_unit(state, founder), is_excluded(state, excluded)
   require supplies_suffice(state), state.accounts[founder].height >= state.accounts[founder].ceiling
-  claim gap(state) <= height(state, founder)
+  claim empty_height(state) <= height(state, founder)
 
-  if gap(state) > height(state, founder) {
+  if empty_height(state) > height(state, founder) {
     levels_need_accounts(state, height(state, founder) + 1)
     few_accounts_rise(state, founder, height(state, founder) + 1)
     prove height(state, excluded) == 0

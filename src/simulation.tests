@@ -37,11 +37,11 @@ fn with_tight_supplies(given: Roster, before: Federation, edit rng: random.Rng) 
 // Those that carried units lead to, from an endorsement that carries some and that `next` lowers.
 fn downstream(before: Federation, next: Roster) -> Set<AccountId> {
   ids = before.roster.ids()
-  cut_off = ids.filter(to => ids.any(from => {
+  endorsed = ids.filter(to => ids.any(from => {
     before.carried(from, to) > 0 and next.capacity(from, to) < before.roster.capacity(from, to)
   }))
 
-  graph.reachable(cut_off, from => ids.filter(to => before.carried(from, to) > 0))
+  graph.reachable(endorsed, from => ids.filter(to => before.carried(from, to) > 0))
 }
 
 // The roster without the endorsements of, or by, any other editors than these.
