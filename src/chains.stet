@@ -1,8 +1,8 @@
-// Traces each recognized editor's unit back to the founder who supplied it.
-part tracing, optimum, precedence
+// Finds the chain by which each recognized editor's unit came from a founder.
+part chain_search, optimum, precedence
 
 import ./federation { Federation }
-import ./guarantees
+import ./guarantees { is_recognized }
 import ./roster { AccountId, Roster }
 import ./sums
 
@@ -66,8 +66,8 @@ pub fn recognitions(state: Federation) -> List<Recognition> {
   claim never panics
   claim terminates
 
-  var tracer = Tracer.new(state), listed = List<Recognition>()
-  proof starts_balanced(state, tracer)
+  var search = ChainSearch.new(state), listed = List<Recognition>()
+  proof starts_balanced(state, search)
   for editor, holder in state.accounts {
     invariant every id in 0..state.accounts.size {
       (id < editor and state.accounts[id].is_recognized())
@@ -79,25 +79,25 @@ pub fn recognitions(state: Federation) -> List<Recognition> {
     }
 
     invariant listed.size == state.accounts[..editor].count(earlier => earlier.is_recognized())
-    invariant tracer.is_within(state),
-      tracer.knows_suppliers(state),
-      tracer.knows_depths(state),
-      tracer.is_balanced(state, editor)
+    invariant search.is_within(state),
+      search.knows_suppliers(state),
+      search.knows_depths(state),
+      search.is_balanced(state, editor)
     invariant every from in 0..state.accounts.size {
-      tracer.untraced[from] + starts_at(listed, from)
+      search.unused[from] + starts_at(listed, from)
           == state.accounts[from].ledger.supply - state.accounts[from].ledger.held
         and every to in 0..state.accounts.size {
-          tracer.traced_along(from, to) == uses(listed, from, to)
+          search.used_along(from, to) == uses(listed, from, to)
         }
     }
 
     if not holder.is_recognized() { continue }
-    chain = tracer.shortest_chain(state, editor)
+    chain = search.shortest_chain(state, editor)
     proof only_the_trusted_pass_units_on(state)
-    prove tracer.untraced[chain[0]] > 0
-    spec before = tracer
-    tracer.use_up(chain)
-    proof chain_keeps_balance(state, before, tracer, chain, editor)
+    prove search.unused[chain[0]] > 0
+    spec before = search
+    search.use_up(chain)
+    proof chain_keeps_balance(state, before, search, chain, editor)
     listed.push(Recognition { editor, chain })
   }
 
@@ -106,63 +106,63 @@ pub fn recognitions(state: Federation) -> List<Recognition> {
 
 // Using units up never brings an account nearer to the founders, so what one search learns about
 // `depths` and `tried` holds for all the later ones.
-type Tracer {
+type ChainSearch {
   suppliers: List<List<AccountId>>,  // For each account, the endorsers whose units reached it.
-  untraced: List<Int>,  // For each founder, the units that it gave out and no chain has used yet.
-  traced: Map<(AccountId, AccountId), Int> = Map(),  // How many chains use each endorsement.
+  unused: List<Int>,  // For each founder, the units that it gave out and no chain has used yet.
+  used: Map<(AccountId, AccountId), Int> = Map(),  // How many chains use each endorsement.
   depths: List<Size>,  // For each account, the fewest hops that an unused unit may have come by.
   tried: List<Size>,  // For each account, how many of its suppliers are no use at that depth.
 }
 
-fn Tracer.new(state: Federation) -> Tracer {
+fn ChainSearch.new(state: Federation) -> ChainSearch {
   proved require state.is_solvent()
   claim result.knows_suppliers(state), result.knows_depths(state)
 
-  Tracer {
+  ChainSearch {
     suppliers: state.accounts.map(holder => {
       holder.ledger.links.keys().filter(peer => state.carried(peer, holder.id) > 0)
     }),
-    untraced: state.accounts.map(holder => holder.ledger.supply - holder.ledger.held),
+    unused: state.accounts.map(holder => holder.ledger.supply - holder.ledger.held),
     depths: List.filled(state.accounts.size, 0),
     tried: List.filled(state.accounts.size, 0),
   }
 }
 
-fn Tracer.use_up(edit self, chain: [AccountId]) {
-  proved require chain.size > 0, chain[0] < @untraced.size, @untraced[chain[0]] > 0
-  claim identical(self, Tracer { ..old self, untraced: @untraced, traced: @traced })
-  claim @untraced == (old @untraced).with_item_at(chain[0], (old @untraced)[chain[0]] - 1)
+fn ChainSearch.use_up(edit self, chain: [AccountId]) {
+  proved require chain.size > 0, chain[0] < @unused.size, @unused[chain[0]] > 0
+  claim identical(self, ChainSearch { ..old self, unused: @unused, used: @used })
+  claim @unused == (old @unused).with_item_at(chain[0], (old @unused)[chain[0]] - 1)
   claim every from: AccountId {
     every to: AccountId {
-      @traced_along(from, to)
-        == min((old self).traced_along(from, to) + crossings(chain, from, to), Int.max_value())
+      @used_along(from, to)
+        == min((old self).used_along(from, to) + crossings(chain, from, to), Int.max_value())
     }
   }
 
-  @untraced[chain[0]] -= 1
+  @unused[chain[0]] -= 1
   for at in 1..chain.size {
     invariant every from: AccountId {
       every to: AccountId {
-        @traced_along(from, to) == min(
-          (old self).traced_along(from, to) + crossings(chain[..at], from, to),
+        @used_along(from, to) == min(
+          (old self).used_along(from, to) + crossings(chain[..at], from, to),
           Int.max_value(),
         )
       }
     }
 
-    @traced.increment((chain[at - 1], chain[at]))
+    @used.increment((chain[at - 1], chain[at]))
   }
 }
 
 // Walks backward from the editor, along units that no chain has used yet, and always to a lesser
 // depth. An account that has no such way on is deeper than was thought, and the walk backs out.
-fn Tracer.shortest_chain(edit self, state: Federation, editor: AccountId) -> List<AccountId> {
+fn ChainSearch.shortest_chain(edit self, state: Federation, editor: AccountId) -> List<AccountId> {
   proved require @is_within(state), @knows_suppliers(state), @knows_depths(state)
   proved require editor < state.accounts.size, state.accounts[editor].is_recognized()
   proved require @is_balanced(state, editor)
   claim @only_searched_since(old self), @knows_depths(state)
   claim is_unbroken(state.roster, result, editor)
-  claim @untraced[result[0]] > 0
+  claim @unused[result[0]] > 0
   claim every id in result {
     id == editor or any to in 0..state.accounts.size { guarantees.carried(state, id, to) > 0 }
   }
@@ -178,7 +178,7 @@ fn Tracer.shortest_chain(edit self, state: Federation, editor: AccountId) -> Lis
 
     proof depth_is_limited(state, self, editor)
     to = walk[walk.size - 1]
-    if @untraced[to] > 0 { break }
+    if @unused[to] > 0 { break }
     if @next_supplier(state, to) is some(from) {
       walk.push(from)
     } else {
@@ -193,10 +193,10 @@ fn Tracer.shortest_chain(edit self, state: Federation, editor: AccountId) -> Lis
 }
 
 // The first supplier at a lesser depth whose units aren't all used.
-fn Tracer.next_supplier(edit self, state: Federation, to: AccountId) -> AccountId? {
+fn ChainSearch.next_supplier(edit self, state: Federation, to: AccountId) -> AccountId? {
   proved require @is_within(state), @knows_suppliers(state), @knows_depths(state)
   proved require to < state.accounts.size
-  claim identical(self, Tracer { ..old self, tried: @tried }), @knows_depths(state)
+  claim identical(self, ChainSearch { ..old self, tried: @tried }), @knows_depths(state)
   claim if result is some(from) {
     from < state.accounts.size and @is_hop(state, from, to)
   } else {
@@ -204,10 +204,10 @@ fn Tracer.next_supplier(edit self, state: Federation, to: AccountId) -> AccountI
   }
 
   while @suppliers[to].get(@tried[to]) is some(from) {
-    invariant identical(self, Tracer { ..old self, tried: @tried }), @knows_depths(state)
+    invariant identical(self, ChainSearch { ..old self, tried: @tried }), @knows_depths(state)
     decreases @suppliers[to].size - @tried[to]
 
-    if @depths[from] < @depths[to] and state.carried(from, to) > (@traced.get((from, to)) else 0) {
+    if @depths[from] < @depths[to] and state.carried(from, to) > (@used.get((from, to)) else 0) {
       return from
     }
 
@@ -222,9 +222,9 @@ fn Tracer.next_supplier(edit self, state: Federation, to: AccountId) -> AccountI
   none
 }
 
-fn Tracer.deepen(edit self, _state: Federation, id: AccountId) {
+fn ChainSearch.deepen(edit self, _state: Federation, id: AccountId) {
   proved require @knows_suppliers(_state), @knows_depths(_state), id < _state.accounts.size
-  proved require @untraced[id] <= 0, @depths[id] < _state.accounts.size
+  proved require @unused[id] <= 0, @depths[id] < _state.accounts.size
   proved require every from in 0.._state.accounts.size { not @is_hop(_state, from, id) }
   claim @only_searched_since(old self), @knows_depths(_state)
   claim @depths == (old @depths).with_item_at(id, (old @depths)[id] + 1)

@@ -1,5 +1,6 @@
 // All the accounts, and the statements in flight between them. Its methods are all that can happen
 // to those, so its claims hold for any order of deliveries, losses, duplicates and restarts.
+// simulation.stet begins by saying how quiet, at rest and settled differ.
 part exposure
 
 import ./account { Account, Action, Cutoff, Notice, RecallKind, Stage, Statement }

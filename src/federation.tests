@@ -50,13 +50,13 @@ test "an empty height sends only those above it to the ceiling, though a unit is
 }
 
 type Corner = Int where 0 <= it <= 2
-type Step = start(Corner) | post(Corner, Corner) | deliver(u8) | discard(u8)
+type Move = start(Corner) | post(Corner, Corner) | deliver(u8) | discard(u8)
 
-test "every unit is somewhere after any steps" (steps: List<Step>) {
+test "every unit is somewhere after any moves" (moves: List<Move>) {
   var federation = triangle()
-  for step in steps {
+  for move in moves {
     waiting = federation.in_flight.size
-    match step {
+    match move {
       :start(id) => _ = federation.start(id)
       :post(from, to) => federation.post(from, to, :repeat)
       :deliver(at) => if waiting > 0 { _ = federation.deliver(Int(at) % waiting) }

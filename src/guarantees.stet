@@ -35,8 +35,9 @@ pub proof fn settled_units_add_up(state: Federation) {
     == everyone(state).sum(id => supply(state, id))
 }
 
-// Then an account has its supply and what endorsements carry to it, less what they carry away.
-pub proof fn settled_books_balance(state: Federation, id: Int) {
+// With no unit in transit, an account has its supply and what endorsements carry to it, less what
+// they carry away.
+pub proof fn books_balance_at_rest(state: Federation, id: Int) {
   require state.is_at_rest(), 0 <= id < state.accounts.size
   claim state.accounts[id].ledger.held
     == state.accounts[id].ledger.supply
@@ -113,7 +114,7 @@ spec fn held(state: Federation, id: Int) -> Int {
   if exists(state, id) { state.accounts[id].ledger.held } else { 0 }
 }
 
-spec fn is_recognized(state: Federation, id: Int) -> Bool {
+pub spec fn is_recognized(state: Federation, id: Int) -> Bool {
   exists(state, id) and state.accounts[id].is_recognized()
 }
 

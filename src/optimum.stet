@@ -50,10 +50,6 @@ proof fn no_routing_restores_more(state: Federation, rival: [Recognition]) {
 // The steps of its proof. Changing to the rival would move some units, but none into the group that
 // the excluded editors are in.
 
-spec fn is_recognized(state: Federation, id: Int) -> Bool {
-  0 <= id < state.accounts.size and state.accounts[id].is_recognized()
-}
-
 spec fn ends_at(listed: [Recognition], id: Int) -> Int { listed.count(found => found.editor == id) }
 
 // The units that the change would push from one account to the other, or send back that way.
@@ -117,7 +113,7 @@ proof fn gain_is_change_in_holdings(state: Federation, rival: [Recognition], id:
   claim gain(state, rival, id) + state.accounts[id].ledger.held
     == state.accounts[id].ledger.supply - starts_at(rival, id) + ends_at(rival, id)
 
-  guarantees.settled_books_balance(state, id)
+  guarantees.books_balance_at_rest(state, id)
   chains_leave_what_they_enter(state.roster, rival, id)
   sum_same(
     guarantees.everyone(state),

@@ -177,8 +177,8 @@ fn Account.pay_debts(edit self, kept: Int) -> List<Notice> {
 }
 
 // Units that only went around a ring of endorsements are in the books, but nobody holds them, so
-// recalling them leaves each account in the ring waiting for the next. Once all have settled, none
-// owes more than it expects, and so each owes exactly that. The two cancel out.
+// recalling them leaves each account in the ring waiting for the next. Once the network is quiet,
+// none owes more than it expects, and so each owes exactly that. The two cancel out.
 fn write_off_debts(edit ledger: Ledger, recalls: Recalls) {
   claim ledger.follows(old ledger) and ledger.held == old ledger.held
   claim every peer: AccountId {

@@ -1,4 +1,4 @@
-// Why the heights leave nobody out: once the nodes have settled, some height has no account. Every
+// Why the heights leave nobody out: once the nodes are at rest, some height has no account. Every
 // spare unit is above it, every excluded editor is below it, and no route can step across it.
 part of guarantees
 

@@ -1,5 +1,17 @@
 // Runs a node for each community on an unreliable network, a round at a time. A seed decides every
 // fault, so a run can be repeated exactly.
+//
+// Five words say how far things have come, here and in the other modules:
+// - A node is *idle* if it's up and has no timer running for an answer.
+// - The network is *quiet* if every node is idle and no statement is in flight. Each stage of a
+//   step runs until then, even the recall.
+// - An account is *at rest* if it has no unit to pass on. The federation is, if all its accounts
+//   are, every unit has arrived and no recall is on. Answers may still be in flight. Outside a
+//   recall, a quiet network is at rest.
+// - The federation is *settled* if it's at rest in the last stage, and no founder is overdrawn.
+//   Only then is there an outcome to report.
+// - The simulation is *finished* if it's quiet and has no crash left to make. A run or an accepted
+//   step goes on until then, and so ends settled.
 import random
 import ./account { Stage }
 import ./chains

@@ -40,7 +40,7 @@ fn difference(earlier: Roster, later: Roster) -> Text {
 expect difference(roster_file.parse("founder a@x 2"), roster_file.parse("founder a@x 1"))
   == "editor a@x\nfounder a@x 1\n"
 
-test "a trace shows each step before the outcome" with scenarios {
+test "a trace shows each event before the outcome" with scenarios {
   input = "founder ada@en 1\nendorse ada@en bob@de 5\nendorse bob@de cyd@de 5"
   expected = """
     round 1: ada@en pushes 1 to bob@de
