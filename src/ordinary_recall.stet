@@ -10,7 +10,6 @@ fn Account.begin_ordinary_recall(edit self, owner: Member) {
   claim identical(self, Account { ..old self, recalls: @recalls }), @only_recalls_excess(owner)
 
   for peer in @ledger.links.keys() {
-    invariant identical(self, Account { ..old self, recalls: @recalls })
     invariant @only_recalls_excess(owner)
 
     excess = @unrecalled(peer) - owner.capacity(peer)

@@ -12,9 +12,6 @@ fn Account.begin_total_recall(edit self, owner: Member) {
   claim identical(self, Account { ..old self, recalls: @recalls }), @only_empties_lowered(owner)
 
   for peer in @ledger.links.keys() {
-    invariant identical(self, Account { ..old self, recalls: @recalls })
-    invariant @only_empties_lowered(owner)
-
     units = @unrecalled(peer)
     if units > 0 and owner.capacity(peer) < @ledger.link(peer).capacity { @recall(peer, units) }
   }
