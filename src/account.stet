@@ -376,10 +376,10 @@ pub fn Account.receive(edit self, statement: Statement) -> List<Notice> {
     notices.push(Notice { to: sender, action: :refuse(units) })
   }
 
-  notices += match @stage {
-    :recalling(:ordinary) => @meet_ordinary_recall(sender, statement.asked)
-    :recalling(:total) => @meet_total_recall(sender, statement.asked)
-    :covering | :restoring | :open => @pass_on_spare_units()
+  match @stage {
+    :recalling(:ordinary) => notices += @meet_ordinary_recall(sender, statement.asked)
+    :recalling(:total) => notices += @meet_total_recall(sender, statement.asked)
+    :covering | :restoring | :open => notices += @pass_on_spare_units()
   }
 
   if statement.wants_reply and not notices.any(notice => notice.to == sender) {

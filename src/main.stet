@@ -86,7 +86,8 @@ fn follow(roster: cli.FileOrDash, changes: cli.FileOrDash, options: RunOptions) 
   history = History { file_name: name_of(changes), steps }
   if options.trace { history.rehearse(given, options.faults()) }
 
-  names = history.final_roster(given)
+  // Only a trace has to name the accounts that join later.
+  names = if options.trace { history.final_roster(given) } else { given }
   var network = Simulation.new(given, options.faults()), summary = ""
   io.with_stdout(print => {
     with_trace(options, names, print, watch => { summary = history.play(edit network, watch) })
