@@ -32,17 +32,31 @@
 - Names are compared exactly, so Ada@en and ada@en are different accounts. But an account is refused
   if it differs from an earlier one, in either file, only in invisible characters or in how the same
   accent is encoded.
+- The invisible characters are those that Unicode 17 calls default ignorable, its format characters
+  (category Cf), and the blanks U+2800, U+16FE4 and U+1D159. A name that has no twin may have one,
+  unless it's unsafe to print.
 - A file is refused if an account endorses itself, and a roster if it gives a founder or an
   endorsement twice.
 - A supply or a capacity is from 1 to 2^56, and the supplies add up to no more than that, once a whole
   step has taken effect.
-- Two steps may have the same name, and `endorse` may set the capacity that already stands.
+- A step may be empty, or have the same name as another. It can change each endorsement or founder
+  only once, and `endorse` may set the capacity that already stands.
+- A step's endorser is known if the roster or an earlier step mentions it, or if any line of the same
+  step endorses it or names it as an `editor`. An unknown one is refused.
 - An unknown endorser and too much supply are found at the end of their step, and the earliest such
   line is named. So another kind of mistake later in that step is named first.
+- A refusal prints nothing, even with `--trace`. One for a lowered supply names every lowering of that
+  step that was left unmet, in the file's order. One that could never be met is always among them,
+  but the others may work without it.
+- Either file of `follow` may be `-` for standard input, but not both.
 
 ### Recognition
 - A founder uses no unit, and isn't counted among the editors. Founders can be endorsed, and pass on
   each other's units, but none ends with more than it supplied.
+- Where several limits lie one behind another, a bottleneck names the nearest to the excluded editors
+  that holds the whole group back.
+- A loss is marked `no chain` if no endorsements lead to the editor from a founder, and otherwise
+  `bottleneck`.
 - In a step, an editor may lose recognition and regain it, and only the trace shows that. Any step,
   even an empty one, may change the chain that's printed for an editor who stays recognized.
 
@@ -56,7 +70,9 @@
   account has. The trace shows that, but it isn't counted as a message.
 - A crash keeps a node's books, recalls and heights. It wipes its timers and what it heard of its
   neighbors' heights and confirmations, and messages that reach the node while it's down are lost.
-- Every crash that `--restarts` asks for happens, even if the nodes have nothing left to do by then.
+- `--restarts` counts the crashes in the start and in each step. They all happen, even if the nodes
+  have nothing left to do by then.
+- `follow` prints a `Network` line only with `--trace`, and it covers the whole history.
 - A message within one community takes one round, and only a crash can lose it.
 - A duplicate can itself be duplicated or lost, and the `Network` line counts those too. So it may
   count a message as lost though an earlier copy arrived.

@@ -31,9 +31,13 @@ pub data Statement {
 pub type Stage =
   // Units come back from the endorsements that were withdrawn or lowered.
   | recalling(RecallKind)
-  | covering   // Spare units go only to and through founders and those who still are recognized.
-  | restoring  // Spare units go only to and through founders and those who were recognized.
-  | open       // Spare units go to anyone in need.
+  // Spare units go only to and through founders and those who still are recognized. So overdrawn
+  // founders draw them before anyone else can, and they leave circulation.
+  | covering
+  // Spare units go only to and through founders and those who were recognized before the step.
+  | restoring
+  // Spare units go to anyone in need.
+  | open
 
 // A fact about the whole network, which tells some accounts that nobody in need is within reach.
 pub type Cutoff =
